@@ -1,0 +1,3 @@
+# runonce
+
+Applies a folder's change scripts once in each environment.

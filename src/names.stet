@@ -1,0 +1,36 @@
+// What the name of a file in the script folder says about it.
+
+// A change's place in the order.
+pub type Number = Int where it >= 0
+
+// Identifies a script that runs once, by the first and the last of the changes that it makes. The
+// rest of its file's name is free to change.
+pub data Span { first: Number, last: Number } where first <= last
+
+pub fn Span.text(self) -> Text {
+  if @first == @last { "{@first}" } else { "{@first}-{@last}" }
+}
+
+pub type Role = change(Span)
+
+// Returns true for hidden files, editors' backups and documentation, which are never scripts.
+pub fn is_ignored(file: Str) -> Bool {
+  file.starts_with(".") or file.ends_with("~") or file.starts_with("README")
+}
+
+// Returns none if the name isn't a script's.
+pub fn role_of(file: Str) -> Role? { :change(try span_of(file)) }
+
+fn span_of(name: Str) -> Span? {
+  (digits, some(_)) = name.cut('_') else return none
+  number = try parse_number(digits)
+  Span { first: number, last: number }
+}
+
+pub fn parse_number(digits: Str) -> Number? { try digits.parse_digits(10) }
+
+expect role_of("007_add_users.sql") == :change(Span { first: 7, last: 7 })
+expect role_of("20270106120000_x") == :change(Span { first: 20270106120000, last: 20270106120000 })
+expect role_of(each("users.sql", "7.sql", "_a.sql", "1.2_a.sql", "+1_a.sql", "")) is none
+expect role_of("99999999999999999999_a.sql") is none
+expect is_ignored(each(".keep", "1_a.sql~", "README.md"))

@@ -1,0 +1,29 @@
+#!/bin/sh
+# Tries the built program, $PROGRAM, with real files. It runs in an empty folder.
+set -eu
+
+# Runs the program, saves what it prints in the files out and err, and checks its exit code.
+expect_exit() {
+  expected_code=$1
+  shift
+  code=0
+  "$PROGRAM" "$@" > out 2> err || code=$?
+  if [ "$code" != "$expected_code" ]; then
+    echo "$*: expected exit code $expected_code, but got $code: $(cat err)"
+    exit 1
+  fi
+}
+
+# Checks that a file has exactly these lines.
+expect_lines() {
+  file=$1
+  shift
+  printf '%s\n' "$@" | diff - "$file"
+}
+
+mkdir scripts
+echo 'echo one >> "$RUNONCE_ENVIRONMENT.db"' > scripts/1_one.sh
+echo 'echo two >> "$RUNONCE_ENVIRONMENT.db"' > 'scripts/2_with space.sh'
+
+expect_exit 0 list
+expect_lines out 1_one.sh '2_with space.sh'
