@@ -1,0 +1,87 @@
+// What an environment has received, as told by the events in its journal.
+import ./folder { Change, Source }
+import ./names { Number, Span }
+
+// One run of one script.
+pub type Step = apply(Change)
+
+pub fn Step.source(self) -> Source {
+  match self {
+    :apply(change) => change.source
+  }
+}
+
+pub fn Step.action(self) -> Str {
+  match self {
+    :apply(_) => "apply"
+  }
+}
+
+pub fn Step.text(self) -> Text { "{@action()} {@source().file}" }
+
+pub type Event =
+  | created                    // The first line of every journal.
+  | started(Step)              // Saved before the runner starts.
+  | finished                   // The runner succeeded.
+  | failed(reason: Text)       // It didn't, so the step stays unfinished.
+  | not_started(reason: Text)  // It couldn't be started, so nothing ran.
+
+pub fn Event.text(self) -> Text {
+  match self {
+    :created => "created"
+    :started(step) => step.text()
+    :finished => "  finished"
+    :failed(reason) => "  failed: {reason}"
+    :not_started(reason) => "  didn't start: {reason}"
+  }
+}
+
+// A script that's in effect, as it was when it ran.
+pub data Applied { change: Change }
+
+// The event can't follow the ones before it.
+pub data Impossible {}
+
+pub type History {
+  pub readonly applied: List<Applied> = [],   // In the order that they ran.
+  pub readonly numbers: Set<Number> = Set(),  // The changes that those scripts made.
+  pub readonly unfinished: Step? = none,
+}
+
+pub fn History.new() -> History { History {} }
+
+pub fn History.has_any(self, numbers: [Number]) -> Bool {
+  numbers.any(number => @numbers.has(number))
+}
+
+// Every event passes through here, both before it's saved and when it's read back. So neither a
+// mistake in a plan nor a badly merged journal can get round `may_start`.
+pub fn History.record(edit self, event: Event) {
+  match event {
+    :created => fail Impossible {}
+    :started(step) => {
+      if not @may_start(step) { fail Impossible {} }
+      @unfinished = step
+    }
+    :finished => @finish(@unfinished else fail Impossible {})
+    :failed(_) => if @unfinished is none { fail Impossible {} }
+    :not_started(_) => if @unfinished.take() is none { fail Impossible {} }
+  }
+}
+
+fn History.may_start(self, step: Step) -> Bool {
+  if @unfinished is not none { return false }
+  match step {
+    :apply(change) => not @has_any(change.numbers)
+  }
+}
+
+fn History.finish(edit self, step: Step) {
+  @unfinished = none
+  match step {
+    :apply(change) => {
+      @numbers.extend(change.numbers)
+      @applied.push(Applied { change })
+    }
+  }
+}

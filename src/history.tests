@@ -1,0 +1,34 @@
+import ./fixtures { apply_step, history_after }
+
+test "a step counts only once it has finished" {
+  var past = History.new()
+  past.record(:started(apply_step("1_a")))
+  past.record(:failed("exit code 1"))
+  expect past.applied.is_empty() and past.unfinished == apply_step("1_a")
+
+  past.record(:finished)
+  expect past.numbers == Set.of([1]) and past.unfinished is none
+}
+
+test "a runner that never started leaves nothing behind" {
+  var past = History.new()
+  past.record(:started(apply_step("1_a")))
+  past.record(:not_started("it's missing"))
+  expect past == History.new()
+}
+
+test "a change can't start twice, even under another name" {
+  var past = history_after(["1_a"])
+  expect past.record(:started(apply_step(each("1_a", "01_b")))) fails Impossible {}
+}
+
+test "nothing can start beside an unfinished step" {
+  var past = History.new()
+  past.record(:started(apply_step("1_a")))
+  expect past.record(:started(apply_step(each("1_a", "2_b")))) fails Impossible {}
+}
+
+test "a step can't end unless it has started" {
+  var past = history_after(["1_a"])
+  expect past.record(each(:created, :finished, :failed(""), :not_started(""))) fails Impossible {}
+}

@@ -1,0 +1,23 @@
+import ./fixtures { apply_step, folder_of, history_after }
+
+fn planned(entries: [Str], past: History, last: Number = Int.max_value()) -> List<Text> {
+  forward(folder_of(entries), past, last).map(step => step.source().file)
+}
+
+test "only what remains is planned" {
+  expect planned([], History.new()) == []
+  expect planned(["2_b", "1_a"], History.new()) == ["1_a", "2_b"]
+  expect planned(["1_a", "2_b", "3_c"], history_after(["1_a"])) == ["2_b", "3_c"]
+  expect planned(["1_a", "2_b"], history_after(["1_a", "2_b"])) == []
+}
+
+test "a plan can stop at a number" {
+  expect planned(["1_a", "2_b", "4_c"], History.new(), last: each(2, 3)) == ["1_a", "2_b"]
+  expect planned(["1_a", "2_b", "4_c"], history_after(["1_a", "2_b"]), last: 1) == []
+}
+
+test "a half-finished script blocks the plan" {
+  var past = History.new()
+  past.record(:started(apply_step("1_a")))
+  expect planned(["1_a", "2_b"], past) fails Refusal.blocked([:half_finished(apply_step("1_a"))])
+}
