@@ -1,9 +1,34 @@
 // What each command does.
 import printf
+import ./history { Step }
+import ./journal { Environment }
+import ./names { Number }
+import ./plan
 import ./scripts
 
 pub fn list(script_folder: Path) {
   for _, change in scripts.load(script_folder).changes { say(change.source.file) }
+}
+
+pub fn init(journals: Path, environment: Environment) {
+  journal.create(journals, environment)
+  say("created a journal for {environment}")
+}
+
+pub fn show_plan(script_folder: Path, journals: Path, environment: Environment, last: Number) {
+  past = journal.load(journals, environment).past
+  show_steps(plan.forward(scripts.load(script_folder), past, last))
+}
+
+pub fn show_history(journals: Path, environment: Environment) {
+  for entry in journal.load(journals, environment).entries {
+    say("{entry.at}  {entry.event.text()}")
+  }
+}
+
+fn show_steps(steps: [Step]) {
+  if steps.is_empty() { say("nothing to do") }
+  for step in steps { say(step.text()) }
 }
 
 // File names and journals come from other people, so their control characters aren't printed.

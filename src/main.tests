@@ -33,3 +33,23 @@ test "what may have been meant as a script is never passed over" with scenarios 
     expect run_command("--scripts nowhere list") == stops(2, "nowhere: no such file or folder")
   })
 }
+
+test "an environment has to be created, once" with scenarios {
+  with_scripts(["1_a.sql"], () => {
+    expect run_command("plan staging")
+      == stops(2, "staging has no journal. If it's a new environment, run: runonce init staging")
+    expect run_command("init staging") == prints(["created a journal for staging"])
+    expect run_command("init staging") == stops(2, "staging already has a journal")
+    expect run_command("history staging").stdout.ends_with("Z  created\n")
+    expect run_command("init ../staging").exit_code == 2
+  })
+}
+
+test "plan shows what remains" with scenarios {
+  with_scripts(["1_a.sql", "2_b.sql"], () => {
+    _ = run_command("init staging")
+    expect run_command("plan staging") == prints(["apply 1_a.sql", "apply 2_b.sql"])
+    expect run_command("plan staging --to 1") == prints(["apply 1_a.sql"])
+    expect run_command("plan staging --to 0") == prints(["nothing to do"])
+  })
+}

@@ -1,0 +1,95 @@
+// An environment's journal: a file that only grows, with one line of JSON for each event.
+import io
+import json { Json }
+import ./history { Event, History }
+
+// An environment's name is also part of a file's name.
+pub type Environment = Text where is_environment(it), "may have only letters, digits, - and _"
+
+fn is_environment(name: Str) -> Bool {
+  name.size > 0 and name.bytes.all(byte => byte.is_letter() or byte.is_digit() or byte is '-' | '_')
+}
+
+pub data Entry { at: Moment, event: Event }
+
+Entry is Json { is_saved = true }
+
+pub type Unusable =
+  | unknown(environment: Text)
+  | exists(environment: Text)
+  | damaged(environment: Text, line: Int, reason: Text)
+
+pub fn Unusable.message(self) -> Text {
+  match self {
+    :unknown(environment) =>
+      "{environment} has no journal. If it's a new environment, run: runonce init {environment}"
+    :exists(environment) => "{environment} already has a journal"
+    :damaged(environment, line, reason) =>
+      "the journal of {environment} is damaged at line {line}: {reason}"
+  }
+}
+
+// `size` is the number of bytes that the entries take, without any torn line after them.
+pub data Contents { entries: List<Entry>, past: History, size: Size }
+
+const suffix = ".journal"
+
+fn path_of(journals: Path, environment: Environment) -> Path { "{journals}/{environment}{suffix}" }
+
+fn line_for(event: Event) -> Text { "{json.encode(Entry { at: Clock.now(), event })}\n" }
+
+// Nothing else creates a journal. If `apply` did, a mistyped name or the wrong working folder would
+// run every script again.
+pub fn create(journals: Path, environment: Environment) {
+  io.make_folders(journals)
+  io.save_new(
+    path_of(journals, environment),
+    line_for(:created),
+  ) catch io.Error { reason: :exists, .. } {
+    fail Unusable.exists(environment)
+  }
+}
+
+pub fn load(journals: Path, environment: Environment) -> Contents {
+  text = io.read(path_of(journals, environment)) catch io.Error { reason: :missing, .. } {
+    fail Unusable.unknown(environment)
+  }
+
+  parse(environment, text)
+}
+
+fn parse(environment: Str, text: [u8]) -> Contents {
+  var entries = List<Entry>(), past = History.new(), size: Size = 0
+  while size < text.size {
+    (line, rest) = text[size..].cut('\n')
+    line_number = entries.size + 1
+    entry = json.decode_saved<Entry>(line) catch e {
+      if is_torn(line, rest) { break }
+      fail Unusable.damaged(environment, line_number, "{e}")
+    }
+
+    if not entries.is_empty() {
+      past.record(entry.event) catch _ {
+        fail Unusable.damaged(environment, line_number, "it contradicts the lines before it")
+      }
+    } else if entry.event is not :created {
+      break
+    }
+
+    entries.push(entry)
+    size = text.size - (rest?.size else 0)
+  }
+
+  if entries.is_empty() {
+    fail Unusable.damaged(environment, 1, "its beginning is missing")
+  }
+
+  Contents { entries, past, size }
+}
+
+// A crash can leave the last line short, or with zeros in it. It's safe to drop such a line: no
+// script starts until its line is on the disk, and one whose end is lost counts as half-finished.
+fn is_torn(line: [u8], rest: [u8]?) -> Bool {
+  after = rest else return true
+  after.is_empty() and line.has(0)
+}
