@@ -1,9 +1,11 @@
 // What each command does.
 import printf
+import ./execute
 import ./history { Step }
 import ./journal { Environment }
 import ./names { Number }
 import ./plan
+import ./runner { Runner }
 import ./scripts
 
 pub fn list(script_folder: Path) {
@@ -18,6 +20,19 @@ pub fn init(journals: Path, environment: Environment) {
 pub fn show_plan(script_folder: Path, journals: Path, environment: Environment, last: Number) {
   past = journal.load(journals, environment).past
   show_steps(plan.forward(scripts.load(script_folder), past, last))
+}
+
+pub fn apply(
+  script_folder: Path,
+  journals: Path,
+  environment: Environment,
+  last: Number,
+  runner: Runner,
+) {
+  var log = journal.open(journals, environment)
+  steps = plan.forward(scripts.load(script_folder), log.past, last)
+  if steps.is_empty() { say("nothing to do") }
+  execute.run_all(edit log, steps, script_folder, runner)
 }
 
 pub fn show_history(journals: Path, environment: Environment) {

@@ -58,6 +58,33 @@ pub fn load(journals: Path, environment: Environment) -> Contents {
   parse(environment, text)
 }
 
+// A journal that's open for writing. Other runs for this environment wait until it's dropped.
+pub unique type Journal {
+  pub readonly environment: Environment,
+  pub readonly past: History,
+  file: io.Appender,
+}
+
+pub fn open(journals: Path, environment: Environment) -> Journal {
+  path = path_of(journals, environment)
+  if not io.exists(path) { fail Unusable.unknown(environment) }
+
+  var file = io.open_appender(path)
+  text = file.file.read_all()
+  contents = parse(environment, text)
+  file.cut_to(contents.size)
+  if not text[..contents.size].ends_with("\n") { file.add("\n") }
+  file.sync()  // A run that was killed may have left its last line only in memory.
+  Journal { environment, past: contents.past, file }
+}
+
+// The event is on the disk when this returns.
+pub fn Journal.record(edit self, event: Event) {
+  @past.record(event) catch _ { panic("a command only records what its history allows") }
+  @file.add(line_for(event))
+  @file.sync()
+}
+
 fn parse(environment: Str, text: [u8]) -> Contents {
   var entries = List<Entry>(), past = History.new(), size: Size = 0
   while size < text.size {

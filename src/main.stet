@@ -3,10 +3,12 @@ import cli
 import io
 import system
 import ./commands
+import ./execute
 import ./folder
 import ./journal { Environment }
 import ./names { Number }
 import ./plan
+import ./runner { Runner }
 
 // Applies a folder's change scripts once in each environment.
 data Options {
@@ -16,13 +18,19 @@ data Options {
 }
 
 type Command =
-  | list                                  // check the script folder, and list its scripts
-  | init(environment: Environment)        // start a journal for a new environment
+  | list  // check the script folder, and list its scripts
+  | init(environment: Environment)  // start a journal for a new environment
   | plan(environment: Environment, Plan)  // show what apply would run
-  | history(environment: Environment)     // show all that has happened, in order
+  | apply(environment: Environment, arguments: List<Text>, Apply)  // run what remains
+  | history(environment: Environment)  // show all that has happened, in order
 
 data Plan {
   to: Number?,  // stop after this change
+}
+
+data Apply {
+  run: cli.Setting,  // run each script as PROGRAM ARGUMENTS... SCRIPT
+  to: Number?,       // stop after this change
 }
 
 Options is cli.Cli {
@@ -30,9 +38,11 @@ Options is cli.Cli {
 }
 
 Plan is cli.Cli { to as "--to NUMBER" }
+Apply is cli.Cli { run as "--run PROGRAM", to as "--to NUMBER" }
 
 const refused: u8 = 1
 const bad_input: u8 = 2
+const script_failed: u8 = 3
 
 fn run(options: Options) {
   scripts: Path = options.scripts?.path() else "scripts"
@@ -42,6 +52,10 @@ fn run(options: Options) {
     :init(environment) => commands.init(journals, environment)
     :plan(environment, given) =>
       commands.show_plan(scripts, journals, environment, given.to else Int.max_value())
+    :apply(environment, arguments, given) => {
+      runner = Runner { program: given.run.setting(), arguments }
+      commands.apply(scripts, journals, environment, given.to else Int.max_value(), runner)
+    }
     :history(environment) => commands.show_history(journals, environment)
   }
 }
@@ -51,11 +65,21 @@ fn report(exit_code: u8, lines: [Text]) -> u8 {
   exit_code
 }
 
+fn exit_code_for(halt: execute.Halt) -> u8 {
+  match halt {
+    :script_failed(_, _) => script_failed
+    :not_started(_, _) => bad_input
+    :changed(_) => refused
+    :interrupted(signal) => signal.exit_code()
+  }
+}
+
 fn main() -> u8 {
   options = cli.read<Options>("runonce") catch e { return cli.report(e) }
   run(options) catch failure {
     return match failure {
       plan.Refusal(e) => report(refused, e.lines())
+      execute.Halt(e) => report(exit_code_for(e), [e.message()])
       folder.Invalid(e) => report(bad_input, [e.message()])
       journal.Unusable(e) => report(bad_input, [e.message()])
       io.Error(e) => report(bad_input, [e.unquoted()])

@@ -1,5 +1,8 @@
 // These tests run the real main on a simulated machine.
-import server/scenarios { CommandResult, run_command, write_file }
+import exec { Script }
+import server/scenarios { CommandResult, read_file, run_command, start_command, wait, write_file }
+
+with scenarios
 
 // The machine starts with these scripts, each of which holds its own name.
 fn with_scripts(files: [Str], scene: fn()) {
@@ -7,6 +10,22 @@ fn with_scripts(files: [Str], scene: fn()) {
     for file in files { write_file("scripts/{file}", file) }
     scene()
   })
+}
+
+// The same, with an environment named staging, and a runner named db that always succeeds.
+fn with_staging(files: [Str], scene: fn()) {
+  with_scripts(files, () => {
+    Exec.register("db", Script {})
+    expect run_command("init staging").exit_code == 0
+    scene()
+  })
+}
+
+fn apply(options: Str = "") -> CommandResult { run_command("apply staging --run db {options}") }
+
+// The scripts that a runner has been started for, in order.
+fn ran() -> List<Text> {
+  Exec.calls.map(words => words[words.size - 1].trim_prefix("scripts/"))
 }
 
 fn prints(lines: [Str]) -> CommandResult {
@@ -17,13 +36,13 @@ fn stops(exit_code: Int, message: Str) -> CommandResult {
   CommandResult { exit_code, stderr: "runonce: {message}\n" }
 }
 
-test "list gives the scripts in order, and leaves out what can't be one" with scenarios {
+test "list gives the scripts in order, and leaves out what can't be one" {
   with_scripts(["10_b.sql", "2_a.sql", "2_a.sql~", ".keep", "README.md", "data/x.csv"], () => {
     expect run_command("list") == prints(["2_a.sql", "10_b.sql"])
   })
 }
 
-test "what may have been meant as a script is never passed over" with scenarios {
+test "what may have been meant as a script is never passed over" {
   with_scripts(["1_a.sql", "2-b.sql"], () => {
     expect run_command("list")
       == stops(2, "2-b.sql isn't named like a script, such as 001_name.sql")
@@ -34,7 +53,7 @@ test "what may have been meant as a script is never passed over" with scenarios 
   })
 }
 
-test "an environment has to be created, once" with scenarios {
+test "an environment has to be created, once" {
   with_scripts(["1_a.sql"], () => {
     expect run_command("plan staging")
       == stops(2, "staging has no journal. If it's a new environment, run: runonce init staging")
@@ -45,11 +64,87 @@ test "an environment has to be created, once" with scenarios {
   })
 }
 
-test "plan shows what remains" with scenarios {
+test "plan shows what remains" {
   with_scripts(["1_a.sql", "2_b.sql"], () => {
     _ = run_command("init staging")
     expect run_command("plan staging") == prints(["apply 1_a.sql", "apply 2_b.sql"])
     expect run_command("plan staging --to 1") == prints(["apply 1_a.sql"])
     expect run_command("plan staging --to 0") == prints(["nothing to do"])
+  })
+}
+
+test "each script is applied once in each environment" {
+  with_staging(["1_a.sql", "2_b.sql"], () => {
+    expect apply("--to 1") == prints(["apply 1_a.sql"])
+    expect apply() == prints(["apply 2_b.sql"])
+    expect apply() == prints(["nothing to do"])
+
+    _ = run_command("init production")
+    expect run_command("apply production --run db -- -q -f").exit_code == 0
+    expect ran() == ["1_a.sql", "2_b.sql", "1_a.sql", "2_b.sql"]
+    expect Exec.calls[3] == ["db", "-q", "-f", "scripts/2_b.sql"]
+  })
+}
+
+test "a mistyped environment gets nothing" {
+  with_staging(["1_a.sql"], () => {
+    expect run_command("apply stagign --run db").exit_code == 2
+    expect ran() == [] and read_file("journals/stagign.journal") is none
+  })
+}
+
+test "a script that fails stops the run, and blocks the next" {
+  with_staging(["1_a.sql", "2_b.sql", "3_c.sql"], () => {
+    Exec.register("db", Script { code: 7 }, ["scripts/2_b.sql"])
+    expect apply() == CommandResult {
+      ..stops(3, "2_b.sql failed (exit code 7), and is half-finished"),
+      stdout: "apply 1_a.sql\napply 2_b.sql\n",
+    }
+
+    expect apply() == stops(1, "2_b.sql is half-finished")
+    expect ran() == ["1_a.sql", "2_b.sql"]
+  })
+}
+
+test "a runner that can't start leaves the script pending" {
+  with_staging(["1_a.sql"], () => {
+    Exec.only_scripts = true
+    expect run_command("apply staging --run typo") == CommandResult {
+      ..stops(2, "1_a.sql didn't start: the runner wasn't found"),
+      stdout: "apply 1_a.sql\n",
+    }
+
+    expect apply() == prints(["apply 1_a.sql"])
+  })
+}
+
+test "a script that changes after the plan was made isn't run" {
+  with_staging(["1_a.sql", "2_b.sql"], () => {
+    Exec.register("slow", Script { steps: [:sleep(10s)] })
+    process = start_command("apply staging --run slow")
+    wait(1s)
+    write_file("scripts/2_b.sql", "new")
+    expect process.wait_for_exit(1m) == 1 and ran() == ["1_a.sql"]
+    expect apply() == prints(["apply 2_b.sql"])
+  })
+}
+
+test "a signal lets the current script finish" {
+  with_staging(["1_a.sql", "2_b.sql"], () => {
+    Exec.register("slow", Script { steps: [:sleep(10s)] })
+    process = start_command("apply staging --run slow")
+    wait(1s)
+    process.signal(:term)
+    expect process.wait_for_exit(1m) == 143
+    expect apply() == prints(["apply 2_b.sql"])
+  })
+}
+
+test "a journal's torn or unended last line is mended before more is added" {
+  with_staging(["1_a.sql"], () => {
+    text = read_file("journals/staging.journal") else panic("init made it")
+    write_file("journals/staging.journal", text.trim() + each("", "\n\{\"at\":"))
+    expect apply() == prints(["apply 1_a.sql"])
+    expect apply() == prints(["nothing to do"])
   })
 }

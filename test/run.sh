@@ -27,3 +27,16 @@ echo 'echo two >> "$RUNONCE_ENVIRONMENT.db"' > 'scripts/2_with space.sh'
 
 expect_exit 0 list
 expect_lines out 1_one.sh '2_with space.sh'
+
+expect_exit 0 init staging
+expect_exit 2 apply staging --run ./no-such-runner
+expect_exit 2 apply staging --run scripts/1_one.sh
+expect_exit 0 apply staging --run sh -- -e
+expect_exit 0 apply staging --run sh -- -e
+expect_lines staging.db one two
+
+# The runner's output comes after the line that names its script.
+echo 'echo "$RUNONCE_ACTION three"; exit 9' > scripts/3_three.sh
+expect_exit 3 apply staging --run sh
+expect_lines out 'apply 3_three.sh' 'apply three'
+expect_exit 1 apply staging --run sh

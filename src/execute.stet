@@ -1,0 +1,52 @@
+// Carries out a plan, one step at a time, and keeps the journal ahead of the runner.
+import io
+import printf
+import sockets
+import unix
+import ./folder
+import ./history { Step }
+import ./journal { Journal }
+import ./runner { Runner }
+
+// Why a run ended before its plan did.
+pub type Halt =
+  | script_failed(step: Step, reason: Text)
+  | not_started(step: Step, reason: Text)
+  | changed(step: Step)
+  | interrupted(unix.SignalKind)
+
+pub fn Halt.message(self) -> Text {
+  match self {
+    :script_failed(step, reason) => "{step.source().file} failed ({reason}), and is half-finished"
+    :not_started(step, reason) => "{step.source().file} didn't start: {reason}"
+    :changed(step) => "{step.source().file} changed during this run, so it wasn't started"
+    :interrupted(_) => "interrupted between two scripts"
+  }
+}
+
+pub fn run_all(edit log: Journal, steps: [Step], script_folder: Path, program: Runner) {
+  // A signal waits for the current script, since cutting that off would leave it half-finished.
+  // Ctrl-C reaches the runner too, which can decide for itself.
+  sockets.receive_signals([:int, :term, :hup], signals => {
+    for step in steps {
+      if signals.next(wait: 0s) is some(signal) { fail Halt.interrupted(signal) }
+      run_step(edit log, step, script_folder, program)
+    }
+  })
+}
+
+fn run_step(edit log: Journal, step: Step, script_folder: Path, program: Runner) {
+  // Earlier steps may have taken hours, and the journal has to describe the text that runs.
+  source = step.source()
+  script: Path = "{script_folder}/{source.file}"
+  if folder.checksum_of(io.read(script)) != source.checksum { fail Halt.changed(step) }
+
+  // This comes before the record, so that a closed pipe stops the run between two scripts.
+  io.write_stdout("{printf.replace_control_chars(step.text())}\n")
+
+  log.record(:started(step))
+  ending = program.run(log.environment, step, script)
+  log.record(ending)
+  if ending is :failed(reason) { fail Halt.script_failed(step, reason) }
+  if ending is :not_started(reason) { fail Halt.not_started(step, reason) }
+}

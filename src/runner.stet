@@ -1,0 +1,39 @@
+// Runs one script through the user's program.
+import exec
+import ./history { Event, Step }
+
+// `arguments` come before the script's path.
+pub data Runner { program: Setting, arguments: List<Text> }
+
+// Returns the event that says how the step ended.
+pub fn Runner.run(self, environment: Str, step: Step, script: Path) -> Event {
+  // The runner shares the terminal, so that it can ask for a password.
+  options = exec.Start {
+    input: :inherit,
+    output: :inherit,
+    error: :inherit,
+    group: :inherit,
+    env: [
+      exec.Variable { name: "RUNONCE_ENVIRONMENT", value: environment },
+      exec.Variable { name: "RUNONCE_ACTION", value: step.action() },
+    ],
+  }
+
+  command = exec.any_program(@program, @arguments + [exec.path_argument(script)])
+  outcome = exec.run(command, options) catch e { e.result }
+  ending_of(outcome.status)
+}
+
+// Only a runner that certainly never started leaves the script pending.
+fn ending_of(status: exec.ExitStatus) -> Event {
+  match status {
+    :exited(0) => :finished
+    :exited(code) => :failed("exit code {code}")
+    :killed(signal) => :failed("killed by signal {signal}")
+    :not_runnable => :not_started("the runner isn't a program")
+    :failed(:missing) => :not_started("the runner wasn't found")
+    :failed(:denied) => :not_started("the runner may not be run")
+    :failed(reason) => :failed("{reason}")
+    :timed_out | :needs_terminal | :too_large | :canceled => :failed("it was stopped")
+  }
+}
