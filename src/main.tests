@@ -148,3 +148,14 @@ test "a journal's torn or unended last line is mended before more is added" {
     expect apply() == prints(["nothing to do"])
   })
 }
+
+test "an edited script blocks the run until it's put back" {
+  with_staging(["1_a.sql", "2_b.sql"], () => {
+    _ = apply("--to 1")
+    write_file("scripts/1_a.sql", "edited")
+    expect apply() == stops(1, "1_a.sql was edited after it was applied")
+
+    write_file("scripts/1_a.sql", "1_a.sql")
+    expect apply() == prints(["apply 2_b.sql"])
+  })
+}

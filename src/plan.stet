@@ -1,14 +1,26 @@
 // Compares the folder with an environment's history, and decides what to run.
 import ./folder { Change, Folder }
-import ./history { History, Step }
+import ./history { Applied, History, Step }
 import ./names { Number }
 
 // Something that a person has to resolve before any script may run.
-pub type Blocker = half_finished(Step)
+pub type Blocker =
+  | half_finished(Step)
+  | edited(Change)   // As the folder has it now.
+  | missing(Change)  // As it was applied.
+
+pub fn Blocker.file(self) -> Text {
+  match self {
+    :half_finished(step) => step.source().file
+    :edited(change) | :missing(change) => change.source.file
+  }
+}
 
 pub fn Blocker.message(self) -> Text {
   match self {
-    :half_finished(step) => "{step.source().file} is half-finished"
+    :half_finished(_) => "{@file()} is half-finished"
+    :edited(_) => "{@file()} was edited after it was applied"
+    :missing(_) => "{@file()} was applied, but is missing from the folder"
   }
 }
 
@@ -23,7 +35,18 @@ pub fn Refusal.lines(self) -> List<Text> {
 pub fn blockers(scripts: Folder, past: History) -> List<Blocker> {
   var found = List<Blocker>()
   if past.unfinished is some(step) { found.push(:half_finished(step)) }
+  for applied in past.applied {
+    if drift(scripts, applied) is some(blocker) { found.push(blocker) }
+  }
+
   found
+}
+
+// Says how the folder has moved away from a script that was applied.
+pub fn drift(scripts: Folder, applied: Applied) -> Blocker? {
+  was = applied.change
+  now = scripts.changes.get(was.span()) else return :missing(was)
+  if now.source.checksum == was.source.checksum { none } else { :edited(now) }
 }
 
 fn refuse_if_blocked(scripts: Folder, past: History) {

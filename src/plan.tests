@@ -21,3 +21,18 @@ test "a half-finished script blocks the plan" {
   past.record(:started(apply_step("1_a")))
   expect planned(["1_a", "2_b"], past) fails Refusal.blocked([:half_finished(apply_step("1_a"))])
 }
+
+fn problems(entries: [Str], past: History) -> List<Text> {
+  blockers(folder_of(entries), past).map(blocker => blocker.message())
+}
+
+test "edited and missing scripts block the plan, wherever it stops" {
+  past = history_after(["1_a=one", "2_b=two"])
+  expect problems(["1_a=ONE", "3_c"], past)
+    == ["1_a was edited after it was applied", "2_b was applied, but is missing from the folder"]
+  expect planned(["1_a=one", "2_b=TWO", "3_c"], past, last: each(0..=3)) fails Refusal.blocked(_)
+}
+
+test "a new name with the same number and text is no edit" {
+  expect planned(["001_first.sql=one"], history_after(["1_a=one"])) == []
+}
