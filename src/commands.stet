@@ -5,6 +5,7 @@ import ./history { Step }
 import ./journal { Environment }
 import ./names { Number }
 import ./plan
+import ./resolution { Verdict }
 import ./runner { Runner }
 import ./scripts
 
@@ -33,6 +34,20 @@ pub fn apply(
   steps = plan.forward(scripts.load(script_folder), log.past, last)
   if steps.is_empty() { say("nothing to do") }
   execute.run_all(edit log, steps, script_folder, runner)
+}
+
+pub fn resolve(
+  script_folder: Path,
+  journals: Path,
+  environment: Environment,
+  file: Str,
+  verdict: Verdict,
+) {
+  var log = journal.open(journals, environment)
+  folder = scripts.load(script_folder)
+  log.record(resolution.event_for(folder, log.past, file, verdict))
+  say("resolved {file}")
+  for blocker in plan.blockers(folder, log.past) { say("still blocked: {blocker.message()}") }
 }
 
 pub fn show_history(journals: Path, environment: Environment) {

@@ -25,6 +25,12 @@ pub type Event =
   | finished                   // The runner succeeded.
   | failed(reason: Text)       // It didn't, so the step stays unfinished.
   | not_started(reason: Text)  // It couldn't be started, so nothing ran.
+  // The rest are a person's resolutions. The first two are about the unfinished step.
+  | marked_done
+  | marked_not_done
+  | edit_accepted(Span, Source)
+  | removal_accepted(Span)
+  | withdrawn(Span)
 
 pub fn Event.text(self) -> Text {
   match self {
@@ -33,11 +39,16 @@ pub fn Event.text(self) -> Text {
     :finished => "  finished"
     :failed(reason) => "  failed: {reason}"
     :not_started(reason) => "  didn't start: {reason}"
+    :marked_done => "  resolved as done"
+    :marked_not_done => "  resolved as not done"
+    :edit_accepted(_, source) => "accepted the edit of {source.file}"
+    :removal_accepted(span) => "accepted the removal of script {span.text()}"
+    :withdrawn(span) => "resolved script {span.text()} as not done"
   }
 }
 
-// A script that's in effect, as it was when it ran.
-pub data Applied { change: Change }
+// A script that's in effect, as it was when it ran or when an edit of it was last accepted.
+pub data Applied { change: Change, may_be_missing: Bool = false }
 
 // The event can't follow the ones before it.
 pub data Impossible {}
@@ -63,10 +74,28 @@ pub fn History.record(edit self, event: Event) {
       if not @may_start(step) { fail Impossible {} }
       @unfinished = step
     }
-    :finished => @finish(@unfinished else fail Impossible {})
+    :finished | :marked_done => @finish(@unfinished else fail Impossible {})
     :failed(_) => if @unfinished is none { fail Impossible {} }
-    :not_started(_) => if @unfinished.take() is none { fail Impossible {} }
+    :not_started(_) | :marked_not_done => if @unfinished.take() is none { fail Impossible {} }
+    :edit_accepted(span, source) => {
+      at = @position_of(span)
+      @applied[at].change.source = source
+      @applied[at].may_be_missing = false
+    }
+    :removal_accepted(span) => {
+      at = @position_of(span)
+      @applied[at].may_be_missing = true
+    }
+    :withdrawn(span) => @take_out(@position_of(span))
   }
+}
+
+fn History.position_of(self, span: Span) -> Size {
+  @applied.find_last_where(applied => applied.change.span() == span) else fail Impossible {}
+}
+
+fn History.take_out(edit self, at: Size) {
+  for number in @applied.remove(at).change.numbers { @numbers.swap_remove(number) }
 }
 
 fn History.may_start(self, step: Step) -> Bool {

@@ -8,6 +8,7 @@ import ./folder
 import ./journal { Environment }
 import ./names { Number }
 import ./plan
+import ./resolution { Verdict }
 import ./runner { Runner }
 
 // Applies a folder's change scripts once in each environment.
@@ -22,6 +23,7 @@ type Command =
   | init(environment: Environment)  // start a journal for a new environment
   | plan(environment: Environment, Plan)  // show what apply would run
   | apply(environment: Environment, arguments: List<Text>, Apply)  // run what remains
+  | resolve(environment: Environment, file: Text, Resolve)  // settle a blocking script
   | history(environment: Environment)  // show all that has happened, in order
 
 data Plan {
@@ -33,12 +35,17 @@ data Apply {
   to: Number?,       // stop after this change
 }
 
+data Resolve {
+  verdict: Verdict,  // whether the environment has all that the file does, or none of it
+}
+
 Options is cli.Cli {
   scripts as "--scripts FOLDER", journals as "--journals FOLDER", command as "COMMAND"
 }
 
 Plan is cli.Cli { to as "--to NUMBER" }
 Apply is cli.Cli { run as "--run PROGRAM", to as "--to NUMBER" }
+Resolve is cli.Cli { verdict as "--as" }
 
 const refused: u8 = 1
 const bad_input: u8 = 2
@@ -56,6 +63,8 @@ fn run(options: Options) {
       runner = Runner { program: given.run.setting(), arguments }
       commands.apply(scripts, journals, environment, given.to else Int.max_value(), runner)
     }
+    :resolve(environment, file, given) =>
+      commands.resolve(scripts, journals, environment, file, given.verdict)
     :history(environment) => commands.show_history(journals, environment)
   }
 }
@@ -80,6 +89,7 @@ fn main() -> u8 {
     return match failure {
       plan.Refusal(e) => report(refused, e.lines())
       execute.Halt(e) => report(exit_code_for(e), [e.message()])
+      resolution.NotBlocking(e) => report(refused, [e.message()])
       folder.Invalid(e) => report(bad_input, [e.message()])
       journal.Unusable(e) => report(bad_input, [e.message()])
       io.Error(e) => report(bad_input, [e.unquoted()])

@@ -36,6 +36,15 @@ fn stops(exit_code: Int, message: Str) -> CommandResult {
   CommandResult { exit_code, stderr: "runonce: {message}\n" }
 }
 
+fn blocked(message: Str) -> CommandResult {
+  hint = "check the environment, and then run: runonce resolve ENVIRONMENT FILE --as done|not-done"
+  stops(1, "{message}\nrunonce: {hint}")
+}
+
+fn resolve(file: Str, verdict: Str) -> CommandResult {
+  run_command("resolve staging {file} --as {verdict}")
+}
+
 test "list gives the scripts in order, and leaves out what can't be one" {
   with_scripts(["10_b.sql", "2_a.sql", "2_a.sql~", ".keep", "README.md", "data/x.csv"], () => {
     expect run_command("list") == prints(["2_a.sql", "10_b.sql"])
@@ -101,7 +110,7 @@ test "a script that fails stops the run, and blocks the next" {
       stdout: "apply 1_a.sql\napply 2_b.sql\n",
     }
 
-    expect apply() == stops(1, "2_b.sql is half-finished")
+    expect apply() == blocked("2_b.sql is half-finished")
     expect ran() == ["1_a.sql", "2_b.sql"]
   })
 }
@@ -153,9 +162,34 @@ test "an edited script blocks the run until it's put back" {
   with_staging(["1_a.sql", "2_b.sql"], () => {
     _ = apply("--to 1")
     write_file("scripts/1_a.sql", "edited")
-    expect apply() == stops(1, "1_a.sql was edited after it was applied")
+    expect apply() == blocked("1_a.sql was edited after it was applied")
 
     write_file("scripts/1_a.sql", "1_a.sql")
     expect apply() == prints(["apply 2_b.sql"])
+  })
+}
+
+test "resolving each blocker lets the run go on, and shows in the history" {
+  with_staging(["1_a.sql", "2_b.sql"], () => {
+    Exec.register_once("db", Script { code: 1 }, ["scripts/2_b.sql"])
+    expect apply().exit_code == 3
+    write_file("scripts/1_a.sql", "edited")
+    expect resolve("2_b.sql", "not-done")
+      == prints(["resolved 2_b.sql", "still blocked: 1_a.sql was edited after it was applied"])
+    expect resolve("2_b.sql", "done") == stops(1, "2_b.sql isn't half-finished, edited or missing")
+    expect resolve("1_a.sql", "done") == prints(["resolved 1_a.sql"])
+    expect apply() == prints(["apply 2_b.sql"])
+
+    expect run_command("history staging").stdout.lines().map(line => line.cut(' ').1?.trim()) == [
+      "created",
+      "apply 1_a.sql",
+      "finished",
+      "apply 2_b.sql",
+      "failed: exit code 1",
+      "resolved as not done",
+      "accepted the edit of 1_a.sql",
+      "apply 2_b.sql",
+      "finished",
+    ]
   })
 }

@@ -24,11 +24,14 @@ pub fn Blocker.message(self) -> Text {
   }
 }
 
+const how_to_resolve: Text =
+  "check the environment, and then run: runonce resolve ENVIRONMENT FILE --as done|not-done"
+
 pub type Refusal = blocked(List<Blocker>)
 
 pub fn Refusal.lines(self) -> List<Text> {
   match self {
-    :blocked(found) => found.map(blocker => blocker.message())
+    :blocked(found) => found.map(blocker => blocker.message()) + [how_to_resolve]
   }
 }
 
@@ -45,8 +48,11 @@ pub fn blockers(scripts: Folder, past: History) -> List<Blocker> {
 // Says how the folder has moved away from a script that was applied.
 pub fn drift(scripts: Folder, applied: Applied) -> Blocker? {
   was = applied.change
-  now = scripts.changes.get(was.span()) else return :missing(was)
-  if now.source.checksum == was.source.checksum { none } else { :edited(now) }
+  if scripts.changes.get(was.span()) is some(now) {
+    if now.source.checksum == was.source.checksum { none } else { :edited(now) }
+  } else {
+    if applied.may_be_missing { none } else { :missing(was) }
+  }
 }
 
 fn refuse_if_blocked(scripts: Folder, past: History) {

@@ -40,3 +40,6 @@ echo 'echo "$RUNONCE_ACTION three"; exit 9' > scripts/3_three.sh
 expect_exit 3 apply staging --run sh
 expect_lines out 'apply 3_three.sh' 'apply three'
 expect_exit 1 apply staging --run sh
+expect_exit 0 resolve staging 3_three.sh --as done
+expect_exit 0 apply staging --run sh
+expect_lines out 'nothing to do'

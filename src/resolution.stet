@@ -1,0 +1,23 @@
+// Turns a person's word about a blocking script into the event that records it.
+import ./folder { Folder }
+import ./history { Event, History }
+import ./plan
+
+// Whether the environment has all that the file does, or none of it.
+pub type Verdict = done | not_done
+
+pub data NotBlocking { file: Text }
+
+pub fn NotBlocking.message(self) -> Text { "{@file} isn't half-finished, edited or missing" }
+
+pub fn event_for(scripts: Folder, past: History, file: Str, verdict: Verdict) -> Event {
+  found = plan.blockers(scripts, past)
+  blocker = found.first_where(each => each.file() == file) else fail NotBlocking { file }
+  match (blocker, verdict) {
+    (:half_finished(_), :done) => :marked_done
+    (:half_finished(_), :not_done) => :marked_not_done
+    (:edited(change), :done) => :edit_accepted(change.span(), change.source)
+    (:missing(change), :done) => :removal_accepted(change.span())
+    (:edited(change) | :missing(change), :not_done) => :withdrawn(change.span())
+  }
+}
