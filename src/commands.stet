@@ -3,8 +3,7 @@ import printf
 import ./execute
 import ./history { Step }
 import ./journal { Environment }
-import ./names { Number }
-import ./plan
+import ./plan { Scope }
 import ./resolution { Verdict }
 import ./runner { Runner }
 import ./scripts
@@ -18,20 +17,20 @@ pub fn init(journals: Path, environment: Environment) {
   say("created a journal for {environment}")
 }
 
-pub fn show_plan(script_folder: Path, journals: Path, environment: Environment, last: Number) {
+pub fn show_plan(script_folder: Path, journals: Path, environment: Environment, scope: Scope) {
   past = journal.load(journals, environment).past
-  show_steps(plan.forward(scripts.load(script_folder), past, last))
+  show_steps(plan.forward(scripts.load(script_folder), past, scope))
 }
 
 pub fn apply(
   script_folder: Path,
   journals: Path,
   environment: Environment,
-  last: Number,
+  scope: Scope,
   runner: Runner,
 ) {
   var log = journal.open(journals, environment)
-  steps = plan.forward(scripts.load(script_folder), log.past, last)
+  steps = plan.forward(scripts.load(script_folder), log.past, scope)
   if steps.is_empty() { say("nothing to do") }
   execute.run_all(edit log, steps, script_folder, runner)
 }

@@ -65,6 +65,8 @@ pub fn History.has_any(self, numbers: [Number]) -> Bool {
   numbers.any(number => @numbers.has(number))
 }
 
+pub fn History.highest_number(self) -> Number? { @numbers.keys().max() }
+
 // Every event passes through here, both before it's saved and when it's read back. So neither a
 // mistake in a plan nor a badly merged journal can get round `may_start`.
 pub fn History.record(edit self, event: Event) {

@@ -27,12 +27,14 @@ type Command =
   | history(environment: Environment)  // show all that has happened, in order
 
 data Plan {
-  to: Number?,  // stop after this change
+  to: Number?,       // stop after this change
+  allow_late: Bool,  // include scripts numbered below one that was already applied
 }
 
 data Apply {
   run: cli.Setting,  // run each script as PROGRAM ARGUMENTS... SCRIPT
   to: Number?,       // stop after this change
+  allow_late: Bool,  // include scripts numbered below one that was already applied
 }
 
 data Resolve {
@@ -51,6 +53,10 @@ const refused: u8 = 1
 const bad_input: u8 = 2
 const script_failed: u8 = 3
 
+fn scope_of(to: Number?, allows_late: Bool) -> plan.Scope {
+  plan.Scope { last: to else Int.max_value(), allows_late }
+}
+
 fn run(options: Options) {
   scripts: Path = options.scripts?.path() else "scripts"
   journals: Path = options.journals?.path() else "journals"
@@ -58,10 +64,10 @@ fn run(options: Options) {
     :list => commands.list(scripts)
     :init(environment) => commands.init(journals, environment)
     :plan(environment, given) =>
-      commands.show_plan(scripts, journals, environment, given.to else Int.max_value())
+      commands.show_plan(scripts, journals, environment, scope_of(given.to, given.allow_late))
     :apply(environment, arguments, given) => {
       runner = Runner { program: given.run.setting(), arguments }
-      commands.apply(scripts, journals, environment, given.to else Int.max_value(), runner)
+      commands.apply(scripts, journals, environment, scope_of(given.to, given.allow_late), runner)
     }
     :resolve(environment, file, given) =>
       commands.resolve(scripts, journals, environment, file, given.verdict)

@@ -193,3 +193,19 @@ test "resolving each blocker lets the run go on, and shows in the history" {
     ]
   })
 }
+
+test "a late arrival runs only when it's allowed to" {
+  with_staging(["1_a.sql", "3_c.sql"], () => {
+    _ = apply()
+    write_file("scripts/2_b.sql", "")
+    expect apply() == stops(
+      1,
+      "2_b.sql arrived late: a higher number has already been applied\n"
+        + "runonce: to run late arrivals out of order, pass --allow-late",
+    )
+
+    expect run_command("plan staging --allow-late") == prints(["apply 2_b.sql"])
+    expect apply("--allow-late") == prints(["apply 2_b.sql"])
+    expect apply() == prints(["nothing to do"])
+  })
+}

@@ -27,11 +27,14 @@ pub fn Blocker.message(self) -> Text {
 const how_to_resolve: Text =
   "check the environment, and then run: runonce resolve ENVIRONMENT FILE --as done|not-done"
 
-pub type Refusal = blocked(List<Blocker>)
+pub type Refusal = blocked(List<Blocker>) | late(files: List<Text>)
 
 pub fn Refusal.lines(self) -> List<Text> {
   match self {
     :blocked(found) => found.map(blocker => blocker.message()) + [how_to_resolve]
+    :late(files) => files.map(
+      file => "{file} arrived late: a higher number has already been applied"
+    ) + ["to run late arrivals out of order, pass --allow-late"]
   }
 }
 
@@ -67,8 +70,22 @@ pub fn pending_changes(scripts: Folder, past: History, last: Number) -> List<Cha
   })
 }
 
-// Plans an `apply` that goes no further than change `last`.
-pub fn forward(scripts: Folder, past: History, last: Number) -> List<Step> {
+pub fn is_late(change: Change, highest_applied: Number?) -> Bool {
+  highest_applied is some(highest) and change.span().first < highest
+}
+
+// How far an `apply` may go.
+pub data Scope { last: Number = Int.max_value(), allows_late: Bool = false }
+
+pub fn forward(scripts: Folder, past: History, scope: Scope) -> List<Step> {
   refuse_if_blocked(scripts, past)
-  pending_changes(scripts, past, last).map(change => Step.apply(change))
+  changes = pending_changes(scripts, past, scope.last)
+  if not scope.allows_late { refuse_if_late(changes, past) }
+  changes.map(change => Step.apply(change))
+}
+
+fn refuse_if_late(changes: [Change], past: History) {
+  highest = past.highest_number()
+  late = changes.filter(change => is_late(change, highest))
+  if not late.is_empty() { fail Refusal.late(late.map(change => change.source.file)) }
 }
