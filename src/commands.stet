@@ -9,7 +9,11 @@ import ./runner { Runner }
 import ./scripts
 
 pub fn list(script_folder: Path) {
-  for _, change in scripts.load(script_folder).changes { say(change.source.file) }
+  folder = scripts.load(script_folder)
+  for span, change in folder.changes {
+    say(change.source.file)
+    if folder.undos.get(span) is some(source) { say("  {source.file}") }
+  }
 }
 
 pub fn init(journals: Path, environment: Environment) {
@@ -32,6 +36,23 @@ pub fn apply(
   var log = journal.open(journals, environment)
   steps = plan.forward(scripts.load(script_folder), log.past, scope)
   if steps.is_empty() { say("nothing to do") }
+  execute.run_all(edit log, steps, script_folder, runner)
+}
+
+pub fn show_undo(script_folder: Path, journals: Path, environment: Environment, count: Size) {
+  past = journal.load(journals, environment).past
+  show_steps(plan.backward(scripts.load(script_folder), past, count))
+}
+
+pub fn undo(
+  script_folder: Path,
+  journals: Path,
+  environment: Environment,
+  count: Size,
+  runner: Runner,
+) {
+  var log = journal.open(journals, environment)
+  steps = plan.backward(scripts.load(script_folder), log.past, count)
   execute.run_all(edit log, steps, script_folder, runner)
 }
 

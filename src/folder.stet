@@ -16,14 +16,18 @@ pub fn Change.span(self) -> Span {
 }
 
 // `changes` is in the order that they run.
-pub type Folder { pub readonly changes: Map<Span, Change> }
+pub type Folder { pub readonly changes: Map<Span, Change>, pub readonly undos: Map<Span, Source> }
 
-pub type Invalid = bad_name(file: Text) | same_number(file: Text, other: Text)
+pub type Invalid =
+  | bad_name(file: Text)
+  | same_number(file: Text, other: Text)
+  | stray_undo(file: Text)
 
 pub fn Invalid.message(self) -> Text {
   match self {
     :bad_name(file) => "{file} isn't named like a script, such as 001_name.sql"
     :same_number(file, other) => "{file} and {other} have the same number"
+    :stray_undo(file) => "{file} has no script to undo"
   }
 }
 
@@ -31,16 +35,28 @@ pub fn checksum_of(text: [u8]) -> Text { codec.hex(sha256.sha256(text)) }
 
 // Makes a Folder from the names of its files. It asks for one text at a time, and keeps none.
 pub fn Folder.of<E>(files: [Text], read_file: fn(Str) -> List<u8> fails E) -> Folder {
-  var changes = List<Change>()
+  var changes = List<Change>(), undos = Map<Span, Source>()
   for file in files {
     role = names.role_of(file) else fail Invalid.bad_name(file)
     source = Source { file, checksum: checksum_of(read_file(file)) }
     match role {
       :change(span) => changes.push(Change { source, numbers: [span.first] })
+      :undo(span) => {
+        if undos.get(span) is some(other) { fail Invalid.same_number(other.file, file) }
+        undos[span] = source
+      }
     }
   }
 
-  Folder { changes: in_running_order(changes) }
+  scripts = Folder { changes: in_running_order(changes), undos }
+  scripts.check_undos()
+  scripts
+}
+
+fn Folder.check_undos(self) {
+  for span, undo in @undos {
+    if not @changes.has(span) { fail Invalid.stray_undo(undo.file) }
+  }
 }
 
 fn in_running_order(take changes: List<Change>) -> Map<Span, Change> {

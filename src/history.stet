@@ -3,17 +3,19 @@ import ./folder { Change, Source }
 import ./names { Number, Span }
 
 // One run of one script.
-pub type Step = apply(Change)
+pub type Step = apply(Change) | undo(Span, Source)
 
 pub fn Step.source(self) -> Source {
   match self {
     :apply(change) => change.source
+    :undo(_, source) => source
   }
 }
 
 pub fn Step.action(self) -> Str {
   match self {
     :apply(_) => "apply"
+    :undo(_, _) => "undo"
   }
 }
 
@@ -104,6 +106,7 @@ fn History.may_start(self, step: Step) -> Bool {
   if @unfinished is not none { return false }
   match step {
     :apply(change) => not @has_any(change.numbers)
+    :undo(span, _) => @applied.last() is some(latest) and latest.change.span() == span
   }
 }
 
@@ -114,5 +117,6 @@ fn History.finish(edit self, step: Step) {
       @numbers.extend(change.numbers)
       @applied.push(Applied { change })
     }
+    :undo(span, _) => @take_out(@position_of(span))
   }
 }

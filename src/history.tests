@@ -32,3 +32,9 @@ test "a step can't end unless it has started" {
   var past = history_after(["1_a"])
   expect past.record(each(:created, :finished, :failed(""), :not_started(""))) fails Impossible {}
 }
+
+test "only the latest script can be undone" {
+  var past = history_after(["1_a", "2_b"])
+  first = past.applied[0].change
+  expect past.record(:started(:undo(first.span(), first.source))) fails Impossible {}
+}

@@ -23,6 +23,8 @@ type Command =
   | init(environment: Environment)  // start a journal for a new environment
   | plan(environment: Environment, Plan)  // show what apply would run
   | apply(environment: Environment, arguments: List<Text>, Apply)  // run what remains
+  | plan_undo(environment: Environment, PlanUndo)  // show what undo would run
+  | undo(environment: Environment, arguments: List<Text>, Undo)  // undo the latest scripts
   | resolve(environment: Environment, file: Text, Resolve)  // settle a blocking script
   | history(environment: Environment)  // show all that has happened, in order
 
@@ -37,6 +39,17 @@ data Apply {
   allow_late: Bool,  // include scripts numbered below one that was already applied
 }
 
+type Count = Size where it > 0
+
+data PlanUndo {
+  count: Count = 1,  // how many scripts to undo
+}
+
+data Undo {
+  run: cli.Setting,  // run each undo script as PROGRAM ARGUMENTS... SCRIPT
+  count: Count = 1,  // how many scripts to undo
+}
+
 data Resolve {
   verdict: Verdict,  // whether the environment has all that the file does, or none of it
 }
@@ -47,6 +60,7 @@ Options is cli.Cli {
 
 Plan is cli.Cli { to as "--to NUMBER" }
 Apply is cli.Cli { run as "--run PROGRAM", to as "--to NUMBER" }
+Undo is cli.Cli { run as "--run PROGRAM" }
 Resolve is cli.Cli { verdict as "--as" }
 
 const refused: u8 = 1
@@ -68,6 +82,12 @@ fn run(options: Options) {
     :apply(environment, arguments, given) => {
       runner = Runner { program: given.run.setting(), arguments }
       commands.apply(scripts, journals, environment, scope_of(given.to, given.allow_late), runner)
+    }
+    :plan_undo(environment, given) =>
+      commands.show_undo(scripts, journals, environment, given.count)
+    :undo(environment, arguments, given) => {
+      runner = Runner { program: given.run.setting(), arguments }
+      commands.undo(scripts, journals, environment, given.count, runner)
     }
     :resolve(environment, file, given) =>
       commands.resolve(scripts, journals, environment, file, given.verdict)

@@ -23,6 +23,8 @@ fn with_staging(files: [Str], scene: fn()) {
 
 fn apply(options: Str = "") -> CommandResult { run_command("apply staging --run db {options}") }
 
+fn undo(options: Str = "") -> CommandResult { run_command("undo staging --run db {options}") }
+
 // The scripts that a runner has been started for, in order.
 fn ran() -> List<Text> {
   Exec.calls.map(words => words[words.size - 1].trim_prefix("scripts/"))
@@ -207,5 +209,45 @@ test "a late arrival runs only when it's allowed to" {
     expect run_command("plan staging --allow-late") == prints(["apply 2_b.sql"])
     expect apply("--allow-late") == prints(["apply 2_b.sql"])
     expect apply() == prints(["nothing to do"])
+  })
+}
+
+test "undo follows the order applied, and not the numbers" {
+  with_staging(["1_a", "1_a.undo", "3_c", "3_c.undo"], () => {
+    _ = apply()
+    for file in ["2_b", "2_b.undo"] { write_file("scripts/{file}", "") }
+    _ = apply("--allow-late")
+
+    expect run_command("plan-undo staging --count 3")
+      == prints(["undo 2_b.undo", "undo 3_c.undo", "undo 1_a.undo"])
+    expect undo() == prints(["undo 2_b.undo"])
+    expect undo("--count 2") == prints(["undo 3_c.undo", "undo 1_a.undo"])
+    expect apply() == prints(["apply 1_a", "apply 2_b", "apply 3_c"])
+  })
+}
+
+test "an undo that can't go all the way doesn't begin" {
+  with_staging(["1_a", "2_b", "2_b.undo"], () => {
+    _ = apply()
+    expect undo("--count 2") == stops(1, "1_a has no undo script, so nothing was undone")
+    expect undo("--count 3") == stops(1, "that would undo more scripts than are applied (2)")
+    expect undo("--count 0").exit_code == 2
+
+    write_file("scripts/1_a", "edited")
+    expect undo() == blocked("1_a was edited after it was applied")
+    expect ran() == ["1_a", "2_b"]
+  })
+}
+
+test "a half-finished undo is resolved by its own name" {
+  with_staging(["1_a", "1_a.undo"], () => {
+    _ = apply()
+    Exec.register("db", Script { code: 1 }, ["scripts/1_a.undo"])
+    expect undo().exit_code == 3
+    expect apply() == blocked("1_a.undo is half-finished")
+
+    verdict = each("done", "not-done")
+    expect resolve("1_a.undo", verdict).exit_code == 0
+    expect apply() == prints([if verdict == "done" { "apply 1_a" } else { "nothing to do" }])
   })
 }

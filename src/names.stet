@@ -11,15 +11,22 @@ pub fn Span.text(self) -> Text {
   if @first == @last { "{@first}" } else { "{@first}-{@last}" }
 }
 
-pub type Role = change(Span)
+pub type Role = change(Span) | undo(Span)
 
 // Returns true for hidden files, editors' backups and documentation, which are never scripts.
 pub fn is_ignored(file: Str) -> Bool {
   file.starts_with(".") or file.ends_with("~") or file.starts_with("README")
 }
 
-// Returns none if the name isn't a script's.
-pub fn role_of(file: Str) -> Role? { :change(try span_of(file)) }
+// Returns none if the name isn't a script's. A marker comes just before the extension, if there is
+// one, so that a stray 1_a.undo.sql.bak is neither run nor taken for a change.
+pub fn role_of(file: Str) -> Role? {
+  match file.split('.').list() {
+    [name, .., "undo"] | [name, .., "undo", _] => :undo(try span_of(name))
+    parts if parts.any(part => part.equals_no_case_ascii("undo")) => none
+    else => :change(try span_of(file))
+  }
+}
 
 fn span_of(name: Str) -> Span? {
   (digits, some(_)) = name.cut('_') else return none
@@ -33,4 +40,9 @@ expect role_of("007_add_users.sql") == :change(Span { first: 7, last: 7 })
 expect role_of("20270106120000_x") == :change(Span { first: 20270106120000, last: 20270106120000 })
 expect role_of(each("users.sql", "7.sql", "_a.sql", "1.2_a.sql", "+1_a.sql", "")) is none
 expect role_of("99999999999999999999_a.sql") is none
+
+expect role_of(each("7_a.undo.sql", "7_a.undo", "7_v1.2.undo.sh"))
+  == :undo(Span { first: 7, last: 7 })
+
+expect role_of(each("7_a.undo.sql.bak", "7_a.UNDO.sql", "a.undo.sql", "undo")) is none
 expect is_ignored(each(".keep", "1_a.sql~", "README.md"))

@@ -27,7 +27,11 @@ pub fn Blocker.message(self) -> Text {
 const how_to_resolve: Text =
   "check the environment, and then run: runonce resolve ENVIRONMENT FILE --as done|not-done"
 
-pub type Refusal = blocked(List<Blocker>) | late(files: List<Text>)
+pub type Refusal =
+  | blocked(List<Blocker>)
+  | late(files: List<Text>)
+  | too_few(applied: Size)
+  | no_undo(file: Text)
 
 pub fn Refusal.lines(self) -> List<Text> {
   match self {
@@ -35,6 +39,8 @@ pub fn Refusal.lines(self) -> List<Text> {
     :late(files) => files.map(
       file => "{file} arrived late: a higher number has already been applied"
     ) + ["to run late arrivals out of order, pass --allow-late"]
+    :too_few(applied) => ["that would undo more scripts than are applied ({applied})"]
+    :no_undo(file) => ["{file} has no undo script, so nothing was undone"]
   }
 }
 
@@ -88,4 +94,19 @@ fn refuse_if_late(changes: [Change], past: History) {
   highest = past.highest_number()
   late = changes.filter(change => is_late(change, highest))
   if not late.is_empty() { fail Refusal.late(late.map(change => change.source.file)) }
+}
+
+// Plans to undo the `count` scripts that were applied last, whatever their numbers are.
+pub fn backward(scripts: Folder, past: History, count: Size) -> List<Step> {
+  refuse_if_blocked(scripts, past)
+  if count > past.applied.size { fail Refusal.too_few(past.applied.size) }
+
+  var steps = List<Step>()
+  for back in 0..count {
+    change = past.applied[past.applied.size - 1 - back].change
+    undo = scripts.undos.get(change.span()) else fail Refusal.no_undo(change.source.file)
+    steps.push(:undo(change.span(), undo))
+  }
+
+  steps
 }

@@ -43,3 +43,7 @@ expect_exit 1 apply staging --run sh
 expect_exit 0 resolve staging 3_three.sh --as done
 expect_exit 0 apply staging --run sh
 expect_lines out 'nothing to do'
+
+echo 'echo "$RUNONCE_ACTION three"' > scripts/3_three.undo.sh
+expect_exit 0 undo staging --run sh
+expect_lines out 'undo 3_three.undo.sh' 'undo three'
