@@ -14,6 +14,8 @@ pub fn list(script_folder: Path) {
     say(change.source.file)
     if folder.undos.get(span) is some(source) { say("  {source.file}") }
   }
+
+  for source in folder.repeats { say(source.file) }
 }
 
 pub fn init(journals: Path, environment: Environment) {

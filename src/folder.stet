@@ -15,8 +15,12 @@ pub fn Change.span(self) -> Span {
   Span { first: @numbers[0], last: @numbers[@numbers.size - 1] }
 }
 
-// `changes` is in the order that they run.
-pub type Folder { pub readonly changes: Map<Span, Change>, pub readonly undos: Map<Span, Source> }
+// `changes` and `repeats` are in the order that they run.
+pub type Folder {
+  pub readonly changes: Map<Span, Change>,
+  pub readonly undos: Map<Span, Source>,
+  pub readonly repeats: List<Source>,
+}
 
 pub type Invalid =
   | bad_name(file: Text)
@@ -25,7 +29,7 @@ pub type Invalid =
 
 pub fn Invalid.message(self) -> Text {
   match self {
-    :bad_name(file) => "{file} isn't named like a script, such as 001_name.sql"
+    :bad_name(file) => "{file} isn't named like a script, such as 001_name.sql or name.repeat.sql"
     :same_number(file, other) => "{file} and {other} have the same number"
     :stray_undo(file) => "{file} has no script to undo"
   }
@@ -35,7 +39,7 @@ pub fn checksum_of(text: [u8]) -> Text { codec.hex(sha256.sha256(text)) }
 
 // Makes a Folder from the names of its files. It asks for one text at a time, and keeps none.
 pub fn Folder.of<E>(files: [Text], read_file: fn(Str) -> List<u8> fails E) -> Folder {
-  var changes = List<Change>(), undos = Map<Span, Source>()
+  var changes = List<Change>(), undos = Map<Span, Source>(), repeats = List<Source>()
   for file in files {
     role = names.role_of(file) else fail Invalid.bad_name(file)
     source = Source { file, checksum: checksum_of(read_file(file)) }
@@ -45,10 +49,12 @@ pub fn Folder.of<E>(files: [Text], read_file: fn(Str) -> List<u8> fails E) -> Fo
         if undos.get(span) is some(other) { fail Invalid.same_number(other.file, file) }
         undos[span] = source
       }
+      :repeat => repeats.push(source)
     }
   }
 
-  scripts = Folder { changes: in_running_order(changes), undos }
+  repeats.sort_by(source => source.file[..])
+  scripts = Folder { changes: in_running_order(changes), undos, repeats }
   scripts.check_undos()
   scripts
 }

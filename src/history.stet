@@ -3,12 +3,12 @@ import ./folder { Change, Source }
 import ./names { Number, Span }
 
 // One run of one script.
-pub type Step = apply(Change) | undo(Span, Source)
+pub type Step = apply(Change) | undo(Span, Source) | repeat(Source)
 
 pub fn Step.source(self) -> Source {
   match self {
     :apply(change) => change.source
-    :undo(_, source) => source
+    :undo(_, source) | :repeat(source) => source
   }
 }
 
@@ -16,6 +16,7 @@ pub fn Step.action(self) -> Str {
   match self {
     :apply(_) => "apply"
     :undo(_, _) => "undo"
+    :repeat(_) => "repeat"
   }
 }
 
@@ -56,8 +57,9 @@ pub data Applied { change: Change, may_be_missing: Bool = false }
 pub data Impossible {}
 
 pub type History {
-  pub readonly applied: List<Applied> = [],   // In the order that they ran.
-  pub readonly numbers: Set<Number> = Set(),  // The changes that those scripts made.
+  pub readonly applied: List<Applied> = [],        // In the order that they ran.
+  pub readonly numbers: Set<Number> = Set(),       // The changes that those scripts made.
+  pub readonly repeated: Map<Text, Text> = Map(),  // The checksum in effect for each repeat script.
   pub readonly unfinished: Step? = none,
 }
 
@@ -77,6 +79,7 @@ pub fn History.record(edit self, event: Event) {
     :started(step) => {
       if not @may_start(step) { fail Impossible {} }
       @unfinished = step
+      if step is :repeat(source) { @repeated.swap_remove(source.file) }
     }
     :finished | :marked_done => @finish(@unfinished else fail Impossible {})
     :failed(_) => if @unfinished is none { fail Impossible {} }
@@ -100,6 +103,9 @@ fn History.position_of(self, span: Span) -> Size {
 
 fn History.take_out(edit self, at: Size) {
   for number in @applied.remove(at).change.numbers { @numbers.swap_remove(number) }
+
+  // What the repeat scripts built on that change may have gone with it.
+  @repeated.clear()
 }
 
 fn History.may_start(self, step: Step) -> Bool {
@@ -107,6 +113,7 @@ fn History.may_start(self, step: Step) -> Bool {
   match step {
     :apply(change) => not @has_any(change.numbers)
     :undo(span, _) => @applied.last() is some(latest) and latest.change.span() == span
+    :repeat(_) => true
   }
 }
 
@@ -118,5 +125,6 @@ fn History.finish(edit self, step: Step) {
       @applied.push(Applied { change })
     }
     :undo(span, _) => @take_out(@position_of(span))
+    :repeat(source) => @repeated[source.file] = source.checksum
   }
 }

@@ -56,7 +56,7 @@ test "list gives the scripts in order, and leaves out what can't be one" {
 test "what may have been meant as a script is never passed over" {
   with_scripts(["1_a.sql", "2-b.sql"], () => {
     expect run_command("list")
-      == stops(2, "2-b.sql isn't named like a script, such as 001_name.sql")
+      == stops(2, "2-b.sql isn't named like a script, such as 001_name.sql or name.repeat.sql")
 
     write_file("other/3_c/up.sql", "")
     expect run_command("--scripts other list") == stops(2, "other/3_c: it's a folder")
@@ -249,5 +249,39 @@ test "a half-finished undo is resolved by its own name" {
     verdict = each("done", "not-done")
     expect resolve("1_a.undo", verdict).exit_code == 0
     expect apply() == prints([if verdict == "done" { "apply 1_a" } else { "nothing to do" }])
+  })
+}
+
+test "a repeat script runs whenever its text changes, even back to an earlier one" {
+  with_staging(["views.repeat.sql"], () => {
+    for text in ["one", "two", "one"] {
+      write_file("scripts/views.repeat.sql", text)
+      expect apply() == prints(["repeat views.repeat.sql"])
+      expect apply() == prints(["nothing to do"])
+    }
+  })
+}
+
+test "a repeat script runs again after an undo, but not after a new change" {
+  with_staging(["views.repeat"], () => {
+    _ = apply()
+    for file in ["1_a", "1_a.undo"] { write_file("scripts/{file}", "") }
+    expect apply() == prints(["apply 1_a"])
+    expect undo() == prints(["undo 1_a.undo"])
+    expect apply() == prints(["apply 1_a", "repeat views.repeat"])
+  })
+}
+
+test "a repeat script that failed blocks, and going back to its old text runs that" {
+  with_staging(["views.repeat"], () => {
+    _ = apply()
+    write_file("scripts/views.repeat", "broken")
+    Exec.register_once("db", Script { code: 1 })
+    expect apply().exit_code == 3
+
+    write_file("scripts/views.repeat", "views.repeat")
+    expect apply() == blocked("views.repeat is half-finished")
+    _ = resolve("views.repeat", "not-done")
+    expect apply() == prints(["repeat views.repeat"])
   })
 }

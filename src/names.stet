@@ -11,7 +11,7 @@ pub fn Span.text(self) -> Text {
   if @first == @last { "{@first}" } else { "{@first}-{@last}" }
 }
 
-pub type Role = change(Span) | undo(Span)
+pub type Role = change(Span) | undo(Span) | repeat
 
 // Returns true for hidden files, editors' backups and documentation, which are never scripts.
 pub fn is_ignored(file: Str) -> Bool {
@@ -23,7 +23,8 @@ pub fn is_ignored(file: Str) -> Bool {
 pub fn role_of(file: Str) -> Role? {
   match file.split('.').list() {
     [name, .., "undo"] | [name, .., "undo", _] => :undo(try span_of(name))
-    parts if parts.any(part => part.equals_no_case_ascii("undo")) => none
+    [_, .., "repeat"] | [_, .., "repeat", _] => :repeat
+    parts if parts.any(part => part.lower_ascii() is "undo" | "repeat") => none
     else => :change(try span_of(file))
   }
 }
@@ -45,4 +46,6 @@ expect role_of(each("7_a.undo.sql", "7_a.undo", "7_v1.2.undo.sh"))
   == :undo(Span { first: 7, last: 7 })
 
 expect role_of(each("7_a.undo.sql.bak", "7_a.UNDO.sql", "a.undo.sql", "undo")) is none
+expect role_of(each("views.repeat.sql", "views.repeat", "7_views.repeat.sql")) == :repeat
+expect role_of(each("views.repeat.sql.bak", "7_views.Repeat.sql", "repeat.sql")) is none
 expect is_ignored(each(".keep", "1_a.sql~", "README.md"))

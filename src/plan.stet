@@ -1,5 +1,5 @@
 // Compares the folder with an environment's history, and decides what to run.
-import ./folder { Change, Folder }
+import ./folder { Change, Folder, Source }
 import ./history { Applied, History, Step }
 import ./names { Number }
 
@@ -87,7 +87,20 @@ pub fn forward(scripts: Folder, past: History, scope: Scope) -> List<Step> {
   refuse_if_blocked(scripts, past)
   changes = pending_changes(scripts, past, scope.last)
   if not scope.allows_late { refuse_if_late(changes, past) }
-  changes.map(change => Step.apply(change))
+  var steps = changes.map(change => Step.apply(change))
+
+  // Repeat scripts are written for the latest state, so they wait until no change remains.
+  if pending_changes(scripts, past, Int.max_value()).size == changes.size {
+    for source in scripts.repeats {
+      if is_due(source, past) { steps.push(:repeat(source)) }
+    }
+  }
+
+  steps
+}
+
+pub fn is_due(source: Source, past: History) -> Bool {
+  past.repeated.get(source.file) != source.checksum
 }
 
 fn refuse_if_late(changes: [Change], past: History) {

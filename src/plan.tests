@@ -44,3 +44,10 @@ test "a late arrival is refused, along with all that follows it" {
   expect forward(folder_of(entries), past, Scope { allows_late: true })
     == [apply_step("0_z"), apply_step("2_b"), apply_step("4_d")]
 }
+
+test "repeat scripts come last, by name, and wait for every change" {
+  entries: [Str] = ["b.repeat", "0_a.repeat", "1_a", "2_b"]
+  expect planned(entries, History.new(), last: each(2, 3))
+    == ["1_a", "2_b", "0_a.repeat", "b.repeat"]
+  expect planned(entries, History.new(), last: 1) == ["1_a"]
+}
