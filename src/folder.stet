@@ -2,13 +2,15 @@
 import codec
 import sha256
 import ./names { Number, Span }
+import ./originals
 
 // A file's name, and the checksum of its text.
 pub data Source { file: Text, checksum: Text }
 
 pub type Numbers = List<Number> where it.size > 0 and it[0] <= it[it.size - 1]
 
-// A script that runs once, and the numbers of the changes that it makes.
+// A script that runs once, and the numbers of the changes that it makes: its own, or for a
+// consolidated script, those of its originals.
 pub data Change { source: Source, numbers: Numbers }
 
 pub fn Change.span(self) -> Span {
@@ -20,18 +22,28 @@ pub type Folder {
   pub readonly changes: Map<Span, Change>,
   pub readonly undos: Map<Span, Source>,
   pub readonly repeats: List<Source>,
+  pub readonly outermost: Map<Number, Span>,  // For every change, the largest script that makes it.
 }
 
 pub type Invalid =
   | bad_name(file: Text)
   | same_number(file: Text, other: Text)
   | stray_undo(file: Text)
+  | bad_originals(file: Text, span: Span)
+  | not_consolidated(file: Text)
+  | overlap(file: Text, other: Text)
 
 pub fn Invalid.message(self) -> Text {
   match self {
     :bad_name(file) => "{file} isn't named like a script, such as 001_name.sql or name.repeat.sql"
     :same_number(file, other) => "{file} and {other} have the same number"
     :stray_undo(file) => "{file} has no script to undo"
+    :bad_originals(file, span) =>
+      "{file} has to list the numbers of all its originals, from {span.first} to {span.last}, "
+        + "as in: -- runonce replaces: 1 2 3"
+    :not_consolidated(file) => "{file} lists originals, so it needs a name such as 001-020_name.sql"
+    :overlap(file, other) =>
+      "{file} and {other} share an original, but neither has all of the other's"
   }
 }
 
@@ -42,9 +54,10 @@ pub fn Folder.of<E>(files: [Text], read_file: fn(Str) -> List<u8> fails E) -> Fo
   var changes = List<Change>(), undos = Map<Span, Source>(), repeats = List<Source>()
   for file in files {
     role = names.role_of(file) else fail Invalid.bad_name(file)
-    source = Source { file, checksum: checksum_of(read_file(file)) }
+    text = read_file(file)
+    source = Source { file, checksum: checksum_of(text) }
     match role {
-      :change(span) => changes.push(Change { source, numbers: [span.first] })
+      :change(span) => changes.push(Change { source, numbers: numbers_of(file, span, text) })
       :undo(span) => {
         if undos.get(span) is some(other) { fail Invalid.same_number(other.file, file) }
         undos[span] = source
@@ -54,19 +67,76 @@ pub fn Folder.of<E>(files: [Text], read_file: fn(Str) -> List<u8> fails E) -> Fo
   }
 
   repeats.sort_by(source => source.file[..])
-  scripts = Folder { changes: in_running_order(changes), undos, repeats }
+  by_span = in_running_order(changes)
+  scripts = Folder { outermost: outermost_of(by_span), changes: by_span, undos, repeats }
   scripts.check_undos()
+  scripts.check_nesting()
   scripts
+}
+
+fn numbers_of(file: Str, span: Span, text: [u8]) -> Numbers {
+  listed = originals.listed_in(text)
+  if not span.is_consolidated() {
+    if listed != [] { fail Invalid.not_consolidated(file) }
+    return [span.first]
+  }
+
+  numbers = listed else fail Invalid.bad_originals(file, span)
+  if numbers.first() != span.first or numbers.last() != span.last {
+    fail Invalid.bad_originals(file, span)
+  }
+
+  numbers
+}
+
+// Returns true if the folder has a consolidated script that makes all of these changes.
+pub fn Folder.replaces(self, numbers: Numbers) -> Bool {
+  @outermost.get(numbers[0]) is some(span)
+    and span.is_consolidated()
+    and numbers.all(number => @outermost.get(number) == span)
 }
 
 fn Folder.check_undos(self) {
   for span, undo in @undos {
-    if not @changes.has(span) { fail Invalid.stray_undo(undo.file) }
+    // An original's undo script may outlive it, for the environments that ran that original.
+    if not @changes.has(span) and not @replaces([span.first, span.last]) {
+      fail Invalid.stray_undo(undo.file)
+    }
   }
 }
 
+// Two scripts have to be apart, or one inside the other. Then a plan loses nothing by always
+// taking the larger.
+fn Folder.check_nesting(self) {
+  var innermost = Map<Number, Span>()
+  for span, change in @changes {
+    around = innermost.get(span.first).map(found => copy found)
+    for number in change.numbers {
+      if innermost.get(number) != around {
+        other =
+          innermost.get(number) else around else panic("two values that differ aren't both none")
+        fail Invalid.overlap(@changes[other].source.file, change.source.file)
+      }
+
+      innermost[number] = span
+    }
+  }
+}
+
+fn outermost_of(changes: Map<Span, Change>) -> Map<Number, Span> {
+  var outermost = Map<Number, Span>()
+  for span, change in changes {
+    for number in change.numbers {
+      if not outermost.has(number) { outermost[number] = span }
+    }
+  }
+
+  outermost
+}
+
+// A consolidated script takes the place of its first original, and comes just before it.
 fn in_running_order(take changes: List<Change>) -> Map<Span, Change> {
-  changes.sort_by(change => change.span().first)
+  changes.sort_by(change => (change.span().first, -change.numbers.size))
   var by_span = Map<Span, Change>()
   for change in take changes {
     span = change.span()

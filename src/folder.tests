@@ -10,3 +10,22 @@ expect folder_of(["1_a.sql", "users.sql"]) fails Invalid.bad_name("users.sql")
 expect checksum_of("abc") == "ba7816bf8f01cfea414140de5dae2223b00361a396177a9cb410ff61f20015ad"
 expect folder_of(["1_a.sql", "2_a.undo.sql"]) fails Invalid.stray_undo("2_a.undo.sql")
 expect folder_of(["1_a", "1_a.undo", "1_b.undo"]) fails Invalid.same_number("1_a.undo", "1_b.undo")
+
+const one_two = "1-2_x=runonce replaces: 1 2"
+
+expect files_in_order(["1_a", "2_b", one_two, "1-3_y=runonce replaces: 1 2 3"])
+  == ["1-3_y", "1-2_x", "1_a", "2_b"]
+
+test "a consolidated script's name and list have to agree" {
+  text = each("", "runonce replaces: 1 2", "runonce replaces: 0 1 3", "runonce replaces: 1-3")
+  expect folder_of(["1-3_x={text}"]) fails Invalid.bad_originals("1-3_x", _)
+  expect folder_of(["3_x=runonce replaces: 1 2 3"]) fails Invalid.not_consolidated("3_x")
+}
+
+test "consolidated scripts may not partly overlap" {
+  other = each("2-3_y=runonce replaces: 2 3", "1-3_y=runonce replaces: 1 3")
+  expect folder_of([one_two, other]) fails Invalid.overlap(_, _)
+  expect folder_of([one_two, "1-2_y=runonce replaces: 1 2"]) fails Invalid.same_number(_, _)
+}
+
+expect folder_of([one_two, "2_b.undo", "1-2_x.undo"]).undos.size == 2

@@ -285,3 +285,17 @@ test "a repeat script that failed blocks, and going back to its old text runs th
     expect apply() == prints(["repeat views.repeat"])
   })
 }
+
+test "each environment undoes what it ran, whether that was consolidated or not" {
+  with_staging(["1_a", "1_a.undo", "2_b", "2_b.undo"], () => {
+    _ = apply()
+    write_file("scripts/1-2_all", "-- runonce replaces: 1 2")
+    write_file("scripts/1-2_all.undo", "")
+    _ = run_command("init fresh")
+    expect run_command("apply fresh --run db") == prints(["apply 1-2_all"])
+    expect run_command("undo fresh --run db") == prints(["undo 1-2_all.undo"])
+
+    expect undo() == prints(["undo 2_b.undo"])
+    expect apply() == prints(["apply 2_b"])
+  })
+}

@@ -11,6 +11,8 @@ pub fn Span.text(self) -> Text {
   if @first == @last { "{@first}" } else { "{@first}-{@last}" }
 }
 
+pub fn Span.is_consolidated(self) -> Bool { @first < @last }
+
 pub type Role = change(Span) | undo(Span) | repeat
 
 // Returns true for hidden files, editors' backups and documentation, which are never scripts.
@@ -31,8 +33,11 @@ pub fn role_of(file: Str) -> Role? {
 
 fn span_of(name: Str) -> Span? {
   (digits, some(_)) = name.cut('_') else return none
-  number = try parse_number(digits)
-  Span { first: number, last: number }
+  (from, to) = digits.cut('-')
+  first = try parse_number(from)
+  last = try parse_number(to else from)
+  if to is not none and first >= last { return none }
+  Span { first, last }
 }
 
 pub fn parse_number(digits: Str) -> Number? { try digits.parse_digits(10) }
@@ -48,4 +53,6 @@ expect role_of(each("7_a.undo.sql", "7_a.undo", "7_v1.2.undo.sh"))
 expect role_of(each("7_a.undo.sql.bak", "7_a.UNDO.sql", "a.undo.sql", "undo")) is none
 expect role_of(each("views.repeat.sql", "views.repeat", "7_views.repeat.sql")) == :repeat
 expect role_of(each("views.repeat.sql.bak", "7_views.Repeat.sql", "repeat.sql")) is none
+expect role_of("001-020_all.sql") == :change(Span { first: 1, last: 20 })
+expect role_of(each("2-2_a", "2-1_a", "1-_a", "2027-01-06_a")) is none
 expect is_ignored(each(".keep", "1_a.sql~", "README.md"))

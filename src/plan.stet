@@ -30,6 +30,7 @@ const how_to_resolve: Text =
 pub type Refusal =
   | blocked(List<Blocker>)
   | late(files: List<Text>)
+  | stranded(consolidated: Text, missing: List<Number>)
   | too_few(applied: Size)
   | no_undo(file: Text)
 
@@ -39,6 +40,10 @@ pub fn Refusal.lines(self) -> List<Text> {
     :late(files) => files.map(
       file => "{file} arrived late: a higher number has already been applied"
     ) + ["to run late arrivals out of order, pass --allow-late"]
+    :stranded(consolidated, missing) => [
+      "{consolidated} can only run whole, and these of its originals are needed but aren't in the "
+        + "folder: {missing.map(number => "{number}").join(", ")}",
+    ]
     :too_few(applied) => ["that would undo more scripts than are applied ({applied})"]
     :no_undo(file) => ["{file} has no undo script, so nothing was undone"]
   }
@@ -60,7 +65,7 @@ pub fn drift(scripts: Folder, applied: Applied) -> Blocker? {
   if scripts.changes.get(was.span()) is some(now) {
     if now.source.checksum == was.source.checksum { none } else { :edited(now) }
   } else {
-    if applied.may_be_missing { none } else { :missing(was) }
+    if applied.may_be_missing or scripts.replaces(was.numbers) { none } else { :missing(was) }
   }
 }
 
@@ -69,11 +74,25 @@ fn refuse_if_blocked(scripts: Folder, past: History) {
   if not found.is_empty() { fail Refusal.blocked(found) }
 }
 
-// Returns the scripts that bring the environment up to change `last`, in order.
+// Returns the scripts that bring the environment up to change `last`, in order. A consolidated
+// script comes before its originals, so it's chosen in their place wherever it can be.
 pub fn pending_changes(scripts: Folder, past: History, last: Number) -> List<Change> {
-  scripts.changes.values().filter(change => {
-    change.span().last <= last and not past.has_any(change.numbers)
-  })
+  var chosen = List<Change>(), made = copy past.numbers
+  for _, change in scripts.changes {
+    if change.span().last <= last and not change.numbers.any(number => made.has(number)) {
+      made.extend(change.numbers)
+      chosen.push(change)
+    }
+  }
+
+  chosen
+}
+
+// Returns the changes that the environment would still lack after these scripts.
+pub fn lacking(scripts: Folder, past: History, chosen: [Change]) -> List<Number> {
+  planned = Set.of(chosen.flat_map(change => change.numbers))
+  scripts.outermost.keys()
+    .filter(number => not past.numbers.has(number) and not planned.has(number))
 }
 
 pub fn is_late(change: Change, highest_applied: Number?) -> Bool {
@@ -86,11 +105,13 @@ pub data Scope { last: Number = Int.max_value(), allows_late: Bool = false }
 pub fn forward(scripts: Folder, past: History, scope: Scope) -> List<Step> {
   refuse_if_blocked(scripts, past)
   changes = pending_changes(scripts, past, scope.last)
+  left = lacking(scripts, past, changes)
+  refuse_if_stranded(scripts, left.filter(number => number <= scope.last))
   if not scope.allows_late { refuse_if_late(changes, past) }
   var steps = changes.map(change => Step.apply(change))
 
   // Repeat scripts are written for the latest state, so they wait until no change remains.
-  if pending_changes(scripts, past, Int.max_value()).size == changes.size {
+  if left.is_empty() {
     for source in scripts.repeats {
       if is_due(source, past) { steps.push(:repeat(source)) }
     }
@@ -101,6 +122,13 @@ pub fn forward(scripts: Folder, past: History, scope: Scope) -> List<Step> {
 
 pub fn is_due(source: Source, past: History) -> Bool {
   past.repeated.get(source.file) != source.checksum
+}
+
+// These changes are wanted, but the only scripts that make them would also make others.
+fn refuse_if_stranded(scripts: Folder, numbers: [Number]) {
+  span = scripts.outermost[numbers.first() else return]
+  missing = numbers.filter(number => scripts.outermost[number] == span)
+  fail Refusal.stranded(scripts.changes[span].source.file, missing)
 }
 
 fn refuse_if_late(changes: [Change], past: History) {

@@ -51,3 +51,42 @@ test "repeat scripts come last, by name, and wait for every change" {
     == ["1_a", "2_b", "0_a.repeat", "b.repeat"]
   expect planned(entries, History.new(), last: 1) == ["1_a"]
 }
+
+const first_three = "1-3_all=runonce replaces: 1 2 3"
+
+test "a consolidated script runs only where none of its originals did" {
+  entries: [Str] = [first_three, "1_a", "2_b", "3_c", "4_d"]
+  expect planned(entries, History.new()) == ["1-3_all", "4_d"]
+  expect planned(entries, history_after(["1_a"])) == ["2_b", "3_c", "4_d"]
+  expect planned(entries, history_after(["1_a", "2_b", "3_c"])) == ["4_d"]
+  expect planned(entries, history_after([first_three])) == ["4_d"]
+  expect planned(entries, History.new(), last: 2) == ["1_a", "2_b"]
+}
+
+test "originals may be deleted, but an environment that still needs them is refused" {
+  entries: [Str] = [first_three, "4_d"]
+  expect planned(entries, history_after(["1_a", "2_b", "3_c"])) == ["4_d"]
+  expect planned(entries, history_after(["1_a"])) fails Refusal.stranded("1-3_all", [2, 3])
+  expect planned(entries, history_after(["1_a", "3_c"])) fails Refusal.stranded("1-3_all", [2])
+  expect planned(entries, History.new(), last: 1) fails Refusal.stranded("1-3_all", [1])
+}
+
+test "a consolidated script can be consolidated again" {
+  first_four = "1-4_all=runonce replaces: 1 2 3 4"
+  expect planned([first_four, first_three, "4_d"], History.new()) == ["1-4_all"]
+  expect planned([first_four, "4_d"], history_after([first_three])) == ["4_d"]
+}
+
+test "a late arrival among the originals isn't taken for one of them" {
+  entries: [Str] = ["1-3_all=runonce replaces: 1 3", "2_late"]
+  expect planned(entries, History.new()) == ["1-3_all", "2_late"]
+  expect planned(entries, history_after(entries[..1])) fails Refusal.late(["2_late"])
+}
+
+test "only the text that an environment ran counts as edited there" {
+  entries: [Str] = [first_three + " ", "1_a"]
+  expect problems(entries, history_after([first_three]))
+    == ["1-3_all was edited after it was applied"]
+  expect problems(entries, history_after(["1_a"])) == []
+  expect problems([first_three, "1_a=new"], history_after([first_three])) == []
+}

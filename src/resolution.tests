@@ -46,3 +46,13 @@ test "a script that blocks nothing can't be resolved" {
     each(Verdict.all),
   ) fails NotBlocking { .. }
 }
+
+test "accepting a longer list of originals doesn't count the new one as applied" {
+  var past = history_after(["1-3_all=runonce replaces: 1 3"])
+  expect plan_after(
+    ["1-3_all=runonce replaces: 1 2 3", "2_b"],
+    edit past,
+    "1-3_all",
+    :done,
+  ) fails plan.Refusal.late(["2_b"])
+}
