@@ -1,7 +1,9 @@
 // What each command does.
+import io
 import printf
+import ./comparison { Column }
 import ./execute
-import ./history { Step }
+import ./history { History, Step }
 import ./journal { Environment }
 import ./plan { Scope }
 import ./resolution { Verdict }
@@ -24,7 +26,7 @@ pub fn init(journals: Path, environment: Environment) {
 }
 
 pub fn show_plan(script_folder: Path, journals: Path, environment: Environment, scope: Scope) {
-  past = journal.load(journals, environment).past
+  past = settled_history(journals, environment)
   show_steps(plan.forward(scripts.load(script_folder), past, scope))
 }
 
@@ -42,7 +44,7 @@ pub fn apply(
 }
 
 pub fn show_undo(script_folder: Path, journals: Path, environment: Environment, count: Size) {
-  past = journal.load(journals, environment).past
+  past = settled_history(journals, environment)
   show_steps(plan.backward(scripts.load(script_folder), past, count))
 }
 
@@ -73,9 +75,24 @@ pub fn resolve(
 }
 
 pub fn show_history(journals: Path, environment: Environment) {
-  for entry in journal.load(journals, environment).entries {
+  for entry in journal.load(journals, environment, wait: 0s).contents.entries {
     say("{entry.at}  {entry.event.text()}")
   }
+}
+
+pub fn show_status(script_folder: Path, journals: Path, named: [Environment]) {
+  environments = if named.is_empty() { journal.environments(journals) } else { copy named }
+  columns = environments.map(environment => {
+    snapshot = journal.load(journals, environment, wait: 0s)
+    Column { environment, past: snapshot.contents.past, is_in_use: snapshot.is_in_use }
+  })
+
+  io.write_stdout(comparison.render(scripts.load(script_folder), columns))
+}
+
+// Waits for any run to end, since its current script would look half-finished.
+fn settled_history(journals: Path, environment: Environment) -> History {
+  journal.load(journals, environment, wait: forever).contents.past
 }
 
 fn show_steps(steps: [Step]) {

@@ -16,6 +16,7 @@ Entry is Json { is_saved = true }
 
 pub type Unusable =
   | unknown(environment: Text)
+  | no_journals
   | exists(environment: Text)
   | damaged(environment: Text, line: Int, reason: Text)
 
@@ -23,6 +24,7 @@ pub fn Unusable.message(self) -> Text {
   match self {
     :unknown(environment) =>
       "{environment} has no journal. If it's a new environment, run: runonce init {environment}"
+    :no_journals => "there are no journals. To start one, run: runonce init ENVIRONMENT"
     :exists(environment) => "{environment} already has a journal"
     :damaged(environment, line, reason) =>
       "the journal of {environment} is damaged at line {line}: {reason}"
@@ -50,12 +52,25 @@ pub fn create(journals: Path, environment: Environment) {
   }
 }
 
-pub fn load(journals: Path, environment: Environment) -> Contents {
-  text = io.read(path_of(journals, environment)) catch io.Error { reason: :missing, .. } {
+// Returns the environments that have a journal, by name.
+pub fn environments(journals: Path) -> List<Environment> {
+  files = io.list_names(journals) catch io.Error { reason: :missing, .. } { [] }
+  found = files.filter_map(file => Environment.of(try file.strip_suffix(suffix)))
+  if found.is_empty() { fail Unusable.no_journals }
+  found
+}
+
+// `is_in_use` says that another run had the journal open for all of the wait.
+pub data Snapshot { contents: Contents, is_in_use: Bool }
+
+pub fn load(journals: Path, environment: Environment, wait: Duration) -> Snapshot {
+  file = io.open(path_of(journals, environment)) catch io.Error { reason: :missing, .. } {
     fail Unusable.unknown(environment)
   }
 
-  parse(environment, text)
+  var is_in_use = false
+  file.lock(wait, shared: true) catch io.Error { reason: :busy, .. } { is_in_use = true }
+  Snapshot { contents: parse(environment, file.read_all()), is_in_use }
 }
 
 // A journal that's open for writing. Other runs for this environment wait until it's dropped.

@@ -21,6 +21,7 @@ data Options {
 type Command =
   | list  // check the script folder, and list its scripts
   | init(environment: Environment)  // start a journal for a new environment
+  | status(environments: List<Environment>)  // compare these environments, or all
   | plan(environment: Environment, Plan)  // show what apply would run
   | apply(environment: Environment, arguments: List<Text>, Apply)  // run what remains
   | plan_undo(environment: Environment, PlanUndo)  // show what undo would run
@@ -77,6 +78,7 @@ fn run(options: Options) {
   match options.command {
     :list => commands.list(scripts)
     :init(environment) => commands.init(journals, environment)
+    :status(environments) => commands.show_status(scripts, journals, environments)
     :plan(environment, given) =>
       commands.show_plan(scripts, journals, environment, scope_of(given.to, given.allow_late))
     :apply(environment, arguments, given) => {
