@@ -1,0 +1,211 @@
+// Compares the plans with a slow, plain model of the rules, while a team edits its folder and
+// changes an environment at random. The model calls none of the program's code.
+import ./fixtures { folder_of }
+import ./history { History, Step }
+import ./plan { Scope }
+import ./resolution
+
+// Larger scripts come first. Neither consolidated script stands in for change 3.
+table Script | file: Str   | makes: [Int] {
+  large      | "1-4_large" | [1, 2, 4]
+  small      | "1-2_small" | [1, 2]
+  one        | "1_a"       | [1]
+  two        | "2_b"       | [2]
+  three      | "3_c"       | [3]
+  four       | "4_d"       | [4]
+  five       | "5_e"       | [5]
+}
+
+type Small = Int where 1 <= it <= 5
+
+type Action =
+  | add_or_delete(Script)
+  | revise(Script)
+  | revise_views
+  | apply(last: Small, allows_late: Bool, fails_at: Small?)
+  | undo(count: Small, fails_at: Small?)
+  | resolve(is_done: Bool)
+
+type Run = change(Script, revision: Int) | undo(Script) | views(revision: Int)
+
+fn Run.file(self) -> Text {
+  match self {
+    :change(script, _) => script.file
+    :undo(script) => "{script.file}.undo"
+    :views(_) => "views.repeat"
+  }
+}
+
+data Ran { script: Script, revision: Int, is_excused: Bool = false }
+
+// `present` has the revision of each script in the folder. Each comes with an undo script.
+type Model {
+  present: Map<Script, Int>,
+  views: Int = 0,
+  stack: List<Ran> = [],
+  views_ran: Int? = none,
+  stuck: Run? = none,
+}
+
+fn Model.entries(self) -> List<Text> {
+  var entries: List<Text> = ["views.repeat={@views}"]
+  for script, revision in @present {
+    list = script.makes.map(number => "{number}").join(" ")
+    header = if script.makes.size > 1 { "runonce replaces: {list}" } else { "" }
+    entries.append(["{script.file}={revision}\n{header}", "{script.file}.undo"])
+  }
+
+  entries
+}
+
+fn Model.made(self) -> List<Int> { @stack.flat_map(ran => copy ran.script.makes) }
+
+fn Model.first_drifted(self) -> Int? {
+  @stack.find_where(ran => {
+    if @present.get(ran.script) is some(revision) { return revision != ran.revision }
+    is_replaced = @present.keys().any(other => ran.script.makes.all(n => other.makes.has(n)))
+    not is_replaced and not ran.is_excused
+  })
+}
+
+fn Model.is_blocked(self) -> Bool { @stuck is not none or @first_drifted() is not none }
+
+// Returns none for a refusal.
+fn Model.apply(self, last: Int, allows_late: Bool) -> List<Run>? {
+  if @is_blocked() { return none }
+
+  var runs = List<Run>(), made = @made(), is_complete = true
+  for number in 1..=5 {
+    makers = Script.all.filter(script => @present.has(script) and script.makes.has(number))
+    if made.has(number) or makers.is_empty() { continue }
+    if number > last {
+      is_complete = false
+      continue
+    }
+
+    if not allows_late and @made().any(earlier => earlier > number) { return none }
+    script = try makers.first_where(maker => maker.makes.all(n => n <= last and not made.has(n)))
+    runs.push(:change(script, @present[script]))
+    made.extend(script.makes)
+  }
+
+  if is_complete and @views_ran != @views { runs.push(:views(@views)) }
+  runs
+}
+
+fn Model.undo(self, count: Int) -> List<Run>? {
+  latest = @stack.reversed()
+  if @is_blocked() or count > latest.size { return none }
+  if latest[..count].any(ran => not @present.has(ran.script)) { return none }
+  latest[..count].map(ran => Run.undo(ran.script))
+}
+
+fn Model.finish(edit self, run: Run) {
+  match run {
+    :change(script, revision) => @stack.push(Ran { script, revision })
+    :undo(_) => @remove(@stack.size - 1)
+    :views(revision) => @views_ran = revision
+  }
+}
+
+fn Model.remove(edit self, at: Int) {
+  _ = @stack.remove(at)
+  @views_ran = none
+}
+
+// Resolves the first blocking script, and returns its name.
+fn Model.resolve(edit self, is_done: Bool) -> Text? {
+  if @stuck.take() is some(run) {
+    if is_done { @finish(run) } else if run is :views(_) { @views_ran = none }
+    return run.file()
+  }
+
+  at = try @first_drifted()
+  script = @stack[at].script
+  if not is_done {
+    @remove(at)
+  } else if @present.get(script) is some(revision) {
+    @stack[at] = Ran { script, revision }
+  } else {
+    @stack[at].is_excused = true
+  }
+
+  script.file
+}
+
+fn run_both(
+  edit model: Model,
+  edit past: History,
+  runs: List<Run>?,
+  steps: List<Step>?,
+  fails_at: Small?,
+) {
+  expect steps.map(all => all.map(step => step.source().file))
+    == runs.map(all => all.map(run => run.file()))
+  (some(planned), some(expected)) = (steps, runs) else return
+  for at, step in planned {
+    past.record(:started(step))
+    if fails_at == at + 1 {
+      model.stuck = expected[at]
+      return
+    }
+
+    past.record(:finished)
+    model.finish(expected[at])
+  }
+}
+
+fn act(edit model: Model, edit past: History, action: Action) {
+  scripts = folder_of(model.entries().map(entry => entry[..]))
+  match action {
+    :add_or_delete(script) => if model.present.swap_remove(script) is none {
+      model.present[script] = 0
+    }
+    :revise(script) => if edit model.present.get(script) is some(revision) {
+      revision = 1 - revision
+    }
+    :revise_views => model.views = 1 - model.views
+    :apply(last, allows_late, fails_at) => {
+      steps: List<Step>? = plan.forward(scripts, past, Scope { last, allows_late }) catch _ { none }
+      runs = model.apply(last, allows_late)
+      run_both(edit model, edit past, runs, steps, fails_at)
+    }
+    :undo(count, fails_at) => {
+      steps: List<Step>? = plan.backward(scripts, past, count) catch _ { none }
+      runs = model.undo(count)
+      run_both(edit model, edit past, runs, steps, fails_at)
+    }
+    :resolve(is_done) => {
+      expect model.is_blocked() == not plan.blockers(scripts, past).is_empty()
+      file = model.resolve(is_done) else return
+      past.record(
+        resolution.event_for(scripts, past, file, if is_done { :done } else { :not_done })
+      )
+    }
+  }
+
+  made = model.made()
+  expect past.numbers.map(number => Int(number)).sorted() == made.sorted()
+}
+
+test "plans match the model" (first: List<Script>, actions: List<Action>) {
+  var model = Model { present: Map.of(first, script => (script, 0)) }, past = History.new()
+  for action in actions { act(edit model, edit past, action) }
+}
+
+test "every folder meets every environment as the model says" {
+  for earlier in 0..128 {
+    for later in 0..128 {
+      var model = Model { present: scripts_in(earlier) }, past = History.new()
+      act(edit model, edit past, :apply(5, true, none))
+      model.present = scripts_in(later)
+      act(edit model, edit past, :apply(5, true, none))
+      act(edit model, edit past, :undo(2, none))
+    }
+  }
+}
+
+// Each bit says whether one script is in the folder.
+fn scripts_in(bits: Int) -> Map<Script, Int> {
+  Map.of(Script.all.filter(script => ((bits >> Int(script)) & 1) == 1), script => (script, 0))
+}
