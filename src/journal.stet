@@ -70,7 +70,12 @@ pub fn load(journals: Path, environment: Environment, wait: Duration) -> Snapsho
 
   var is_in_use = false
   file.lock(wait, shared: true) catch io.Error { reason: :busy, .. } { is_in_use = true }
-  Snapshot { contents: parse(environment, file.read_all()), is_in_use }
+  text = file.read_all()
+
+  // Otherwise a power cut could take back a line that a killed run left, and that this reported.
+  // A disk that can't be written has no such line.
+  file.sync() catch io.Error { reason: :read_only | :unsupported, .. } {}
+  Snapshot { contents: parse(environment, text), is_in_use }
 }
 
 // A journal that's open for writing. Other runs for this environment wait until it's dropped.

@@ -1,0 +1,116 @@
+// Runs the real main against a fake database, through kills, power cuts, disk faults and races.
+import tasks
+import server/scenarios {
+  check_all_or_nothing, check_concurrent, power_loss, run_command, write_file,
+}
+import ./main as runonce
+
+port Database {
+  begin(file: Str)
+  end(file: Str)
+}
+
+shared type FakeDatabase { done: List<Text> = [], half_done: Text? = none }
+
+FakeDatabase is Database {
+  fn begin(edit self, file: Str) {
+    expect @half_done is none  // Nothing runs beside or after a half-finished script.
+    expect not @done.has(file)
+    @half_done = file
+  }
+
+  fn end(edit self, file: Str) {
+    @half_done = none
+    @done.push(file)
+  }
+}
+
+with scenarios, Database = FakeDatabase {}
+
+fn fake_runner() -> u8 {
+  [path] = Env.args() else return 2
+  file = path.trim_prefix("scripts/")
+  Database.begin(file)
+  _ = tasks.sleep(10ms)
+  Database.end(file)
+  0
+}
+
+fn with_staging(scene: fn()) {
+  scenarios.run(runonce.main, autostart: false, other_programs: _ => fake_runner(), () => {
+    for file in ["1_a", "1_a.undo", "2_b", "2_b.undo", "views.repeat"] {
+      write_file("scripts/{file}", file)
+    }
+
+    expect run_command("init staging").exit_code == 0
+    scene()
+  })
+}
+
+const apply = "apply staging --run db"
+
+// Does what a person would: clears away any half-done work, and tells the journal the truth.
+fn resolve_any_blocker() {
+  complaint = run_command("plan staging").stderr
+  (subject, some(_)) = complaint.cut_text(" is half-finished") else {
+    expect complaint == "" and Database.half_done is none
+    return
+  }
+
+  file = subject.trim_prefix("runonce: ")
+  expect Database.half_done is none or Database.half_done == file
+  Database.half_done = none
+  verdict = if Database.done.has(file) { "done" } else { "not-done" }
+  expect run_command("resolve staging {file} --as {verdict}").exit_code == 0
+}
+
+test "whatever fails, each script is applied exactly once" {
+  with_staging(() => {
+    result = simulate(() => run_command(apply))
+    if result.exit_code == 0 {
+      power_loss()
+      expect run_command("plan staging").stdout == "nothing to do\n"
+    }
+
+    resolve_any_blocker()
+    expect run_command(apply).exit_code == 0
+    expect Database.done == ["1_a", "2_b", "views.repeat"]
+  })
+}
+
+test "whatever fails, each script is undone exactly once" {
+  with_staging(() => {
+    expect run_command(apply).exit_code == 0
+    _ = simulate(() => run_command("undo staging --run db --count 2"))
+    resolve_any_blocker()
+    while run_command("undo staging --run db").exit_code == 0 {}
+    expect Database.done[3..] == ["2_b.undo", "1_a.undo"]
+  })
+}
+
+test "runs at the same time take turns" {
+  with_staging(() => {
+    results = simulate(only: [], () => tasks.map_index(3, _ => run_command(apply)))
+    expect results.all(result => result.exit_code == 0)
+    expect Database.done == ["1_a", "2_b", "views.repeat"]
+  })
+}
+
+test "init and resolve happen completely or not at all" {
+  with_staging(() => {
+    expect run_command(apply).exit_code == 0
+    write_file("scripts/1_a", "edited")
+    command = each("init production", "resolve staging 1_a --as done")
+    check_all_or_nothing(command, reads: ["status"])
+  })
+}
+
+test "only one of two people resolves a script" {
+  with_staging(() => {
+    expect run_command(apply).exit_code == 0
+    write_file("scripts/1_a", "edited")
+    check_concurrent("resolve staging 1_a --as done", "resolve staging 1_a --as not-done", reads: [
+      "status",
+    ])
+  })
+}
