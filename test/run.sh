@@ -47,3 +47,22 @@ expect_lines out 'nothing to do'
 echo 'echo "$RUNONCE_ACTION three"' > scripts/3_three.undo.sh
 expect_exit 0 undo staging --run sh
 expect_lines out 'undo 3_three.undo.sh' 'undo three'
+
+# A runner that kills the command leaves its script half-finished.
+echo 'kill -KILL $PPID' > scripts/3_three.sh
+expect_exit 137 apply staging --run sh
+expect_exit 0 status
+grep -q '^3_three.sh  *half-finished$' out
+expect_exit 0 resolve staging 3_three.sh --as not-done
+
+# SIGTERM lets the script finish, and stops before the next.
+echo 'kill -TERM $PPID; sleep 1; echo three >> staging.db' > scripts/3_three.sh
+echo 'sleep 1; echo four >> staging.db' > scripts/4_four.sh
+expect_exit 143 apply staging --run sh
+expect_lines staging.db one two three
+
+# Of two runs at once, only one applies the script.
+"$PROGRAM" apply staging --run sh > other &
+expect_exit 0 apply staging --run sh
+wait $!
+expect_lines staging.db one two three four

@@ -1,0 +1,36 @@
+#!/bin/sh
+# Runs a long history through the built program. Only a few scripts go through a real runner, since
+# each costs two syncs, and the rest of the journal is written here.
+set -eu
+count=20000
+
+mkdir scripts
+awk -v count=$count 'BEGIN {
+  all = "scripts/1-" count "_all.sh"
+  for (n = 1; n <= count; n++) {
+    printf "" > ("scripts/" n "_a.sh"); close("scripts/" n "_a.sh")
+    printf "" > ("scripts/" n "_a.undo.sh"); close("scripts/" n "_a.undo.sh")
+    print "# runonce replaces: " n > all
+  }
+}'
+
+"$PROGRAM" init old
+awk -v count=$count 'BEGIN {
+  at = "{\"at\":\"2027-01-06T00:00:00Z\",\"event\":"
+  empty = "e3b0c44298fc1c149afbf4c8996fb92427ae41e4649b934ca495991b7852b855"
+  for (n = 1; n <= count - 50; n++) {
+    source = "{\"file\":\"" n "_a.sh\",\"checksum\":\"" empty "\"}"
+    print at "{\"started\":{\"apply\":{\"source\":" source ",\"numbers\":[" n "]}}}}"
+    print at "\"finished\"}"
+  }
+}' >> journals/old.journal
+
+"$PROGRAM" init fresh
+test "$("$PROGRAM" apply fresh --run sh)" = "apply 1-${count}_all.sh"
+test "$("$PROGRAM" apply old --run sh | wc -l)" -eq 50
+"$PROGRAM" status > status
+grep -q "^state  *up to date  *up to date$" status
+
+test "$("$PROGRAM" plan-undo old --count $count | tail -n 1)" = "undo 1_a.undo.sh"
+test "$("$PROGRAM" undo old --run sh --count 2 | tail -n 1)" = "undo $((count - 1))_a.undo.sh"
+test "$("$PROGRAM" plan old | wc -l)" -eq 2
