@@ -85,19 +85,20 @@ pub fn History.record(edit self, event: Event) {
     :failed(_) => if @unfinished is none { fail Impossible {} }
     :not_started(_) | :marked_not_done => if @unfinished.take() is none { fail Impossible {} }
     :edit_accepted(span, source) => {
-      at = @position_of(span)
+      at = @position_to_resolve(span)
       @applied[at].change.source = source
       @applied[at].may_be_missing = false
     }
     :removal_accepted(span) => {
-      at = @position_of(span)
+      at = @position_to_resolve(span)
       @applied[at].may_be_missing = true
     }
-    :withdrawn(span) => @take_out(@position_of(span))
+    :withdrawn(span) => @take_out(@position_to_resolve(span))
   }
 }
 
-fn History.position_of(self, span: Span) -> Size {
+fn History.position_to_resolve(self, span: Span) -> Size {
+  if @unfinished is not none { fail Impossible {} }
   @applied.find_last_where(applied => applied.change.span() == span) else fail Impossible {}
 }
 
@@ -124,7 +125,7 @@ fn History.finish(edit self, step: Step) {
       @numbers.extend(change.numbers)
       @applied.push(Applied { change })
     }
-    :undo(span, _) => @take_out(@position_of(span))
+    :undo(_, _) => @take_out(@applied.size - 1)
     :repeat(source) => @repeated[source.file] = source.checksum
   }
 }

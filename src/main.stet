@@ -117,7 +117,7 @@ fn main() -> u8 {
     return match failure {
       plan.Refusal(e) => report(refused, e.lines())
       execute.Halt(e) => report(exit_code_for(e), [e.message()])
-      resolution.NotBlocking(e) => report(refused, [e.message()])
+      resolution.Unresolvable(e) => report(refused, [e.message()])
       folder.Invalid(e) => report(bad_input, [e.message()])
       journal.Unusable(e) => report(bad_input, [e.message()])
       io.Error(e) => report(bad_input, [e.unquoted()])

@@ -343,3 +343,15 @@ test "plan waits for a run to end" {
     expect process.wait_for_exit(1m) == 0
   })
 }
+
+test "a half-finished undo is resolved before an edit of the script that it undoes" {
+  with_staging(["1_a", "1_a.undo"], () => {
+    _ = apply()
+    Exec.register("db", Script { code: 1 }, ["scripts/1_a.undo"])
+    _ = undo()
+    write_file("scripts/1_a", "edited")
+    early = resolve("1_a", "not-done")
+    expect resolve("1_a.undo", "done") == prints(["resolved 1_a.undo"])
+    expect early == stops(1, "resolve 1_a.undo first, since it's half-finished")
+  })
+}

@@ -6,13 +6,24 @@ import ./plan
 // Whether the environment has all that the file does, or none of it.
 pub type Verdict = done | not_done
 
-pub data NotBlocking { file: Text }
+pub type Unresolvable = not_blocking(file: Text) | waits_for(file: Text)
 
-pub fn NotBlocking.message(self) -> Text { "{@file} isn't half-finished, edited or missing" }
+pub fn Unresolvable.message(self) -> Text {
+  match self {
+    :not_blocking(file) => "{file} isn't half-finished, edited or missing"
+    :waits_for(file) => "resolve {file} first, since it's half-finished"
+  }
+}
 
 pub fn event_for(scripts: Folder, past: History, file: Str, verdict: Verdict) -> Event {
   found = plan.blockers(scripts, past)
-  blocker = found.first_where(each => each.file() == file) else fail NotBlocking { file }
+  blocker = found.first_where(each => each.file() == file) else fail Unresolvable.not_blocking(file)
+
+  // How the unfinished step ended decides which scripts are applied, so it comes first.
+  if past.unfinished is some(step) and blocker is not :half_finished(_) {
+    fail Unresolvable.waits_for(step.source().file)
+  }
+
   match (blocker, verdict) {
     (:half_finished(_), :done) => :marked_done
     (:half_finished(_), :not_done) => :marked_not_done

@@ -44,7 +44,7 @@ test "a script that blocks nothing can't be resolved" {
     edit past,
     each("1_a", "2_b", "x"),
     each(Verdict.all),
-  ) fails NotBlocking { .. }
+  ) fails Unresolvable.not_blocking(_)
 }
 
 test "accepting a longer list of originals doesn't count the new one as applied" {
