@@ -17,6 +17,11 @@ pub fn Change.span(self) -> Span {
   Span { first: @numbers[0], last: @numbers[@numbers.size - 1] }
 }
 
+// The two scripts make no change in common.
+pub spec fn are_apart(one: Change, other: Change) -> Bool {
+  every number in one.numbers { not other.numbers.has(number) }
+}
+
 // `changes` and `repeats` are in the order that they run.
 pub type Folder {
   pub readonly changes: Map<Span, Change>,

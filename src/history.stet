@@ -1,5 +1,5 @@
 // What an environment has received, as told by the events in its journal.
-import ./folder { Change, Source }
+import ./folder { Change, Source, are_apart }
 import ./names { Number, Span }
 
 // One run of one script.
@@ -62,6 +62,25 @@ pub type History {
   pub readonly repeated: Map<Text, Text> = Map(),  // The checksum in effect for each repeat script.
   pub readonly unfinished: Step? = none,
 }
+  // No change is ever in effect twice.
+  claim every later in 0..@applied.size {
+    every earlier in 0..later { are_apart(@applied[earlier].change, @applied[later].change) }
+  }
+
+  claim every applied in @applied {
+    every number in applied.change.numbers { @numbers.has(number) }
+  }
+  claim every number in @numbers {
+    any applied in @applied { applied.change.numbers.has(number) }
+  }
+
+  // A script only runs if it makes nothing that's there, or if it undoes the latest one.
+  claim if @unfinished is some(:apply(change)) {
+    every number in change.numbers { not @numbers.has(number) }
+  }
+  claim if @unfinished is some(:undo(span, _)) {
+    @applied.last() is some(latest) and latest.change.span() == span
+  }
 
 pub fn History.new() -> History { History {} }
 
@@ -74,6 +93,24 @@ pub fn History.highest_number(self) -> Number? { @numbers.keys().max() }
 // Every event passes through here, both before it's saved and when it's read back. So neither a
 // mistake in a plan nor a badly merged journal can get round `may_start`.
 pub fn History.record(edit self, event: Event) {
+  // Nothing starts while a step is unfinished.
+  claim if succeeds and event is :started(step) { old @unfinished is none and @unfinished == step }
+
+  // `applied` keeps the order in which scripts finished, and an undo takes off only its last.
+  claim if succeeds and event is :finished | :marked_done {
+    match old @unfinished {
+      some(:apply(change)) => @applied == old @applied + [Applied { change }]
+      some(:undo(_, _)) => @applied == (old @applied)[..(old @applied).size - 1]
+      else => @applied == old @applied
+    }
+  }
+
+  claim if event is :started(_) | :failed(_) | :not_started(_) | :marked_not_done {
+    @applied == old @applied
+  }
+
+  claim if event is :failed(_) { @unfinished == old @unfinished }
+
   match event {
     :created => fail Impossible {}
     :started(step) => {
@@ -81,7 +118,7 @@ pub fn History.record(edit self, event: Event) {
       @unfinished = step
       if step is :repeat(source) { @repeated.swap_remove(source.file) }
     }
-    :finished | :marked_done => @finish(@unfinished else fail Impossible {})
+    :finished | :marked_done => @finish()
     :failed(_) => if @unfinished is none { fail Impossible {} }
     :not_started(_) | :marked_not_done => if @unfinished.take() is none { fail Impossible {} }
     :edit_accepted(span, source) => {
@@ -103,6 +140,8 @@ fn History.position_to_resolve(self, span: Span) -> Size {
 }
 
 fn History.take_out(edit self, at: Size) {
+  proved require @unfinished is none
+
   for number in @applied.remove(at).change.numbers { @numbers.swap_remove(number) }
 
   // What the repeat scripts built on that change may have gone with it.
@@ -118,8 +157,8 @@ fn History.may_start(self, step: Step) -> Bool {
   }
 }
 
-fn History.finish(edit self, step: Step) {
-  @unfinished = none
+fn History.finish(edit self) {
+  step = @unfinished.take() else fail Impossible {}
   match step {
     :apply(change) => {
       @numbers.extend(change.numbers)
