@@ -29,6 +29,9 @@ pub type Folder {
   pub readonly repeats: List<Source>,
   pub readonly outermost: Map<Number, Span>,  // For every change, the largest script that makes it.
 }
+  claim every _, change in @changes {
+    every number in change.numbers { @outermost.has(number) }
+  }
 
 pub type Invalid =
   | bad_name(file: Text)
@@ -129,6 +132,10 @@ fn Folder.check_nesting(self) {
 }
 
 fn outermost_of(changes: Map<Span, Change>) -> Map<Number, Span> {
+  claim every _, change in changes {
+    every number in change.numbers { result.has(number) }
+  }
+
   var outermost = Map<Number, Span>()
   for span, change in changes {
     for number in change.numbers {

@@ -1,5 +1,5 @@
 // Compares the folder with an environment's history, and decides what to run.
-import ./folder { Change, Folder, Source }
+import ./folder { Change, Folder, Source, are_apart }
 import ./history { Applied, History, Step }
 import ./names { Number }
 
@@ -69,7 +69,18 @@ pub fn drift(scripts: Folder, applied: Applied) -> Blocker? {
   }
 }
 
+// No script is half-finished, and none that was applied has other text in the folder.
+spec fn is_settled(scripts: Folder, past: History) -> Bool {
+  past.unfinished is none and every applied in past.applied {
+    if scripts.changes.get(applied.change.span()) is some(now) {
+      now.source.checksum == applied.change.source.checksum
+    }
+  }
+}
+
 fn refuse_if_blocked(scripts: Folder, past: History) {
+  claim if succeeds { is_settled(scripts, past) }
+
   found = blockers(scripts, past)
   if not found.is_empty() { fail Refusal.blocked(found) }
 }
@@ -77,8 +88,25 @@ fn refuse_if_blocked(scripts: Folder, past: History) {
 // Returns the scripts that bring the environment up to change `last`, in order. A consolidated
 // script comes before its originals, so it's chosen in their place wherever it can be.
 pub fn pending_changes(scripts: Folder, past: History, last: Number) -> List<Change> {
+  claim every change in result {
+    every number in change.numbers { not past.numbers.has(number) }
+  }
+
+  claim every later in 0..result.size {
+    every earlier in 0..later { are_apart(result[earlier], result[later]) }
+  }
+
   var chosen = List<Change>(), made = copy past.numbers
   for _, change in scripts.changes {
+    invariant every number in past.numbers { made.has(number) }
+    invariant every each in chosen {
+      every number in each.numbers { made.has(number) and not past.numbers.has(number) }
+    }
+
+    invariant every later in 0..chosen.size {
+      every earlier in 0..later { are_apart(chosen[earlier], chosen[later]) }
+    }
+
     if change.span().last <= last and not change.numbers.any(number => made.has(number)) {
       made.extend(change.numbers)
       chosen.push(change)
@@ -90,6 +118,12 @@ pub fn pending_changes(scripts: Folder, past: History, last: Number) -> List<Cha
 
 // Returns the changes that the environment would still lack after these scripts.
 pub fn lacking(scripts: Folder, past: History, chosen: [Change]) -> List<Number> {
+  claim every number, _ in scripts.outermost {
+    result.has(number)
+      or past.numbers.has(number)
+      or any change in chosen { change.numbers.has(number) }
+  }
+
   planned = Set.of(chosen.flat_map(change => change.numbers))
   scripts.outermost.keys()
     .filter(number => not past.numbers.has(number) and not planned.has(number))
@@ -102,19 +136,60 @@ pub fn is_late(change: Change, highest_applied: Number?) -> Bool {
 // How far an `apply` may go.
 pub data Scope { last: Number = Int.max_value(), allows_late: Bool = false }
 
+spec fn is_planned(number: Number, steps: [Step]) -> Bool {
+  any step in steps { step is :apply(change) and change.numbers.has(number) }
+}
+
 pub fn forward(scripts: Folder, past: History, scope: Scope) -> List<Step> {
+  claim if succeeds { is_settled(scripts, past) }
+
+  // No script runs where any of its changes was made, by an earlier run or earlier in this one.
+  claim if succeeds {
+    every step in result {
+      if step is :apply(change) {
+        every applied in past.applied { are_apart(applied.change, change) }
+      }
+    }
+  }
+
+  claim if succeeds {
+    every later in 0..result.size {
+      every earlier in 0..later {
+        if result[earlier] is :apply(one) and result[later] is :apply(other) {
+          are_apart(one, other)
+        }
+      }
+    }
+  }
+
+  // No change that was asked for is left out.
+  claim if succeeds {
+    every _, change in scripts.changes {
+      every number in change.numbers {
+        if number <= scope.last { past.numbers.has(number) or is_planned(number, result) }
+      }
+    }
+  }
+
+  // A full run has each repeat script whose text isn't the one in effect.
+  claim if succeeds and scope.last == Int.max_value() {
+    every source in scripts.repeats {
+      if past.repeated.get(source.file) != source.checksum { result.has(:repeat(source)) }
+    }
+  }
+
   refuse_if_blocked(scripts, past)
   changes = pending_changes(scripts, past, scope.last)
   left = lacking(scripts, past, changes)
   refuse_if_stranded(scripts, left.filter(number => number <= scope.last))
   if not scope.allows_late { refuse_if_late(changes, past) }
-  var steps = changes.map(change => Step.apply(change))
 
   // Repeat scripts are written for the latest state, so they wait until no change remains.
-  if left.is_empty() {
-    for source in scripts.repeats {
-      if is_due(source, past) { steps.push(:repeat(source)) }
-    }
+  repeats = scripts.repeats.filter(source => left.is_empty() and is_due(source, past))
+  steps = changes.map(change => Step.apply(change)) + repeats.map(source => Step.repeat(source))
+  prove every at in 0..changes.size { steps[at] == :apply(changes[at]) }
+  prove every change in changes {
+    every number in change.numbers { is_planned(number, steps) }
   }
 
   steps
@@ -126,6 +201,8 @@ pub fn is_due(source: Source, past: History) -> Bool {
 
 // These changes are wanted, but the only scripts that make them would also make others.
 fn refuse_if_stranded(scripts: Folder, numbers: [Number]) {
+  claim succeeds == numbers.is_empty()
+
   span = scripts.outermost[numbers.first() else return]
   missing = numbers.filter(number => scripts.outermost[number] == span)
   fail Refusal.stranded(scripts.changes[span].source.file, missing)
@@ -139,6 +216,15 @@ fn refuse_if_late(changes: [Change], past: History) {
 
 // Plans to undo the `count` scripts that were applied last, whatever their numbers are.
 pub fn backward(scripts: Folder, past: History, count: Size) -> List<Step> {
+  claim if succeeds { is_settled(scripts, past) }
+  claim if succeeds {
+    result.size == count and count <= past.applied.size and every at in 0..count {
+      result[at] is :undo(span, source)
+        and span == past.applied[past.applied.size - 1 - at].change.span()
+        and scripts.undos.get(span) == source
+    }
+  }
+
   refuse_if_blocked(scripts, past)
   if count > past.applied.size { fail Refusal.too_few(past.applied.size) }
 
