@@ -36,6 +36,18 @@ pub fn run_all(edit log: Journal, steps: [Step], script_folder: Path, program: R
 }
 
 fn run_step(edit log: Journal, step: Step, script_folder: Path, program: Runner) {
+  // The journal knows of a script before it starts, and then gets only the runner's own answer.
+  claim before Runner.run(_, _, running, _) {
+    last Journal.record(_, event) returned _ and event == :started(running)
+  }
+
+  claim before Journal.record(_, event) {
+    event == :started(step) or last Runner.run returned ending and ending == event
+  }
+
+  claim Runner.run.calls.size <= 1
+  claim if succeeds { Runner.run returned :finished }
+
   // Earlier steps may have taken hours, and the journal has to describe the text that runs.
   source = step.source()
   script: Path = "{script_folder}/{source.file}"

@@ -100,6 +100,15 @@ pub fn open(journals: Path, environment: Environment) -> Journal {
 
 // The event is on the disk when this returns.
 pub fn Journal.record(edit self, event: Event) {
+  claim if succeeds { io.Appender.add returned _ }
+  claim if succeeds {
+    after io.Appender.add(_, _) returned _ { io.Appender.sync returned _ }
+  }
+
+  claim before io.Appender.add(_, _) {
+    last History.record(_, checked) returned _ and checked == event
+  }
+
   @past.record(event) catch _ { panic("a command only records what its history allows") }
   @file.add(line_for(event))
   @file.sync()

@@ -11,6 +11,10 @@ import ./plan
 import ./resolution { Verdict }
 import ./runner { Runner }
 
+// No other code starts a script, so what's claimed of `run_step` holds for every command.
+claim never uses programs except [Runner.run]
+claim never uses Runner.run except [execute.run_step]
+
 // Applies a folder's change scripts once in each environment.
 data Options {
   scripts: cli.File?,   // the folder of scripts (default: scripts)

@@ -7,6 +7,15 @@ pub data Runner { program: Setting, arguments: List<Text> }
 
 // Returns the event that says how the step ended.
 pub fn Runner.run(self, environment: Str, step: Step, script: Path) -> Event {
+  claim result is :finished | :failed(_) | :not_started(_)
+
+  // Only exit code 0 counts. `exec.run` also reports that as a failure if it has lost output, but
+  // here it reads none.
+  claim if result is :finished {
+    any exec.run(_, _, _, _, _, _) returned outcome { outcome.status == :exited(0) }
+      or any exec.run(_, _, _, _, _, _) failed error { error.result.status == :exited(0) }
+  }
+
   // The runner shares the terminal, so that it can ask for a password.
   options = exec.Start {
     input: :inherit,
