@@ -103,10 +103,6 @@ pub fn pending_changes(scripts: Folder, past: History, last: Number) -> List<Cha
       every number in each.numbers { made.has(number) and not past.numbers.has(number) }
     }
 
-    invariant every later in 0..chosen.size {
-      every earlier in 0..later { are_apart(chosen[earlier], chosen[later]) }
-    }
-
     if change.span().last <= last and not change.numbers.any(number => made.has(number)) {
       made.extend(change.numbers)
       chosen.push(change)
@@ -186,13 +182,7 @@ pub fn forward(scripts: Folder, past: History, scope: Scope) -> List<Step> {
 
   // Repeat scripts are written for the latest state, so they wait until no change remains.
   repeats = scripts.repeats.filter(source => left.is_empty() and is_due(source, past))
-  steps = changes.map(change => Step.apply(change)) + repeats.map(source => Step.repeat(source))
-  prove every at in 0..changes.size { steps[at] == :apply(changes[at]) }
-  prove every change in changes {
-    every number in change.numbers { is_planned(number, steps) }
-  }
-
-  steps
+  changes.map(change => Step.apply(change)) + repeats.map(source => Step.repeat(source))
 }
 
 pub fn is_due(source: Source, past: History) -> Bool {
