@@ -20,3 +20,30 @@
 6. Whenever the command is killed or the power fails, the journal knows of every script that may
    have run, and calls none finished that wasn't.
 7. A repeat script runs again when its text has changed.
+
+## Other rules
+- Hidden files, names that end in `~` or begin with `README`, and subfolders that aren't named like
+  a script are ignored. Any other file that isn't named like a script is an error.
+- So are two scripts with one number, an undo script with nothing to undo, and two consolidated
+  scripts that partly overlap. One may lie wholly inside another, and the larger is preferred.
+- A script is known by its number, so the rest of its name may change. A repeat script is known by
+  its whole name, and may be deleted freely.
+- Any changed byte is an edit, even a line ending. Only the text that an environment ran counts
+  there. Undo scripts, and files that a script includes, aren't watched for edits.
+- A consolidated script takes the place of its first original. A change inside its range that it
+  doesn't list runs after it.
+- Accepting an edit of a consolidated script doesn't change which originals count as applied.
+- An applied script may be missing if a consolidated script in the folder lists all of its changes.
+- A half-finished script is resolved before any other. If it was also edited and is resolved as
+  done, the edit then has to be resolved too.
+- Repeat scripts wait while `--to` leaves a change pending. They also run again after an edited or
+  missing script is resolved as not done.
+- An undo doesn't begin unless each of its scripts has an undo script.
+- A runner that can't be found or started leaves its script pending, and not half-finished.
+- Commands that change an environment take turns, and `plan` and `plan-undo` wait for them. `status`
+  and `history` don't wait. Only runs that share the journal's file can take turns.
+- SIGINT, SIGTERM and SIGHUP wait for the runner, and then stop before the next script, with exit
+  code 128 plus the signal's number. Ctrl-C at a terminal also reaches the runner.
+- A journal's torn last line is dropped. Any other damage is an error that names the line.
+- `status` exits with 0 even if an environment is blocked. `plan` exits as `apply` would refuse.
+- An environment's name has only ASCII letters, digits, `-` and `_`.
