@@ -355,3 +355,93 @@ test "a half-finished undo is resolved before an edit of the script that it undo
     expect early == stops(1, "resolve 1_a.undo first, since it's half-finished")
   })
 }
+
+const users = "create table users(cents int);\n"
+const cents = "update users set cents = cents * 100;\n"
+
+// The lines that the first release wrote for a script that it applied.
+fn applied_lines(file: Str, number: Int, text: Str) -> Text {
+  at = `{"at":"2027-01-06T00:00:00Z","event":`
+  source = `{"file":"` + file + `","checksum":"` + folder.checksum_of(text) + `"}`
+  at
+    + `{"started":{"apply":{"source":`
+    + source
+    + `,"numbers":[`
+    + "{number}]}}}}\n"
+    + at
+    + `"finished"}`
+    + "\n"
+}
+
+// Production has 001_users.sql, and staging also has 002_cents.sql, which isn't in the folder.
+fn with_cents_applied(scene: fn()) {
+  with_scripts([], () => {
+    Exec.register("db", Script {})
+    write_file("scripts/001_users.sql", users)
+    start = `{"at":"2027-01-06T00:00:00Z","event":"created"}`
+      + "\n"
+      + applied_lines("001_users.sql", 1, users)
+    write_file("journals/production.journal", start)
+    write_file("journals/staging.journal", start + applied_lines("002_cents.sql", 2, cents))
+    scene()
+  })
+}
+
+test "a script that a merge renumbered is resolved before the one that took its number" {
+  with_cents_applied(() => {
+    write_file("scripts/002_orders.sql", "create table orders(id int);\n")
+    write_file("scripts/003_cents.sql", cents)
+    write_file("scripts/003_cents.undo.sql", "update users set cents = cents / 100;\n")
+    expect run_command("plan staging --allow-late") == blocked(
+      "003_cents.sql was applied as 002_cents.sql\n"
+        + "runonce: 002_orders.sql was edited after it was applied"
+    )
+
+    expect resolve("002_orders.sql", each("done", "not-done"))
+      == stops(1, "resolve 003_cents.sql first, since it was applied as 002_cents.sql")
+    expect resolve("003_cents.sql", "done") == prints(["resolved 003_cents.sql"])
+    expect run_command("plan staging --allow-late") == prints(["apply 002_orders.sql"])
+    expect run_command("plan-undo staging") == prints(["undo 003_cents.undo.sql"])
+  })
+}
+
+test "a renumbered script blocks, even once its old name is accepted as missing" {
+  with_cents_applied(() => {
+    expect resolve("002_cents.sql", "done").exit_code == 0
+    write_file("scripts/003_cents.sql", cents)
+    command = each(
+      "apply staging --run db",
+      "apply staging --run db --to 1 --allow-late",
+      "undo staging --run db",
+      "plan staging --to 1",
+      "plan-undo staging",
+    )
+
+    expect run_command(command) == blocked("003_cents.sql was applied as 002_cents.sql")
+    expect ran() == []
+  })
+}
+
+test "a script is renumbered only where it was applied" {
+  with_cents_applied(() => {
+    write_file("scripts/003_cents.sql", cents)
+    expect run_command("status") == prints([
+      "script         production  staging",
+      "001_users.sql  applied     applied",
+      "002_cents.sql  -           missing",
+      "003_cents.sql  pending     renumbered",
+      "",
+      "changes made   1 of 2      1 of 2",
+      "state          behind      blocked",
+    ])
+  })
+}
+
+test "a copy of a script that's in place or was consolidated is a new change" {
+  with_cents_applied(() => {
+    (file, text) = each(("002_cents.sql", cents), ("001-002_all.sql", "-- runonce replaces: 1 2"))
+    write_file("scripts/{file}", text)
+    write_file("scripts/003_again.sql", cents)
+    expect run_command("plan staging") == prints(["apply 003_again.sql"])
+  })
+}
