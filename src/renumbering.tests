@@ -1,0 +1,91 @@
+// A team renumbers its scripts at random, and a person gives true answers about whatever blocks.
+// This knows nothing of how a renumbering is noticed. It only watches what reaches the environment.
+import ./fixtures { folder_of }
+import ./folder { Folder }
+import ./history { History, Step }
+import ./plan { Scope }
+import ./resolution
+
+// A script's name and text stay the same, whatever its number is.
+type Script = a | b | c | d
+type Slot = Int where 1 <= it <= 5
+
+type Action = give_number(Script, Slot) | apply(last: Slot) | undo | resolve
+
+type World {
+  numbers: Map<Script, Slot> = Map(),
+  environment: List<Script> = [],  // What it really has, in the order that it really ran.
+  past: History = History.new(),
+}
+
+fn World.folder(self) -> Folder {
+  entries = @numbers.map((script, number) => "{number}_{script.name}={script.name}")
+    + @numbers.map((script, number) => "{number}_{script.name}.undo")
+  folder_of(entries.map(entry => entry[..]))
+}
+
+fn script_in(file: Str) -> Script {
+  name = file.trim_suffix(".undo").cut('_').1 else panic("each file has a number")
+  Script.from_name(name) else panic("each file is named after its script")
+}
+
+// A script that had the number gets this one's in exchange, or else one that's free.
+fn World.give_number(edit self, script: Script, number: Slot) {
+  free = [1, 2, 3, 4, 5].first_where(slot => not @numbers.values().has(slot)) else panic("5 > 4")
+  vacated: Slot = @numbers.get(script) else free
+  for other in @numbers.keys() {
+    if @numbers[other] == number { @numbers[other] = vacated }
+  }
+
+  @numbers[script] = number
+}
+
+fn World.run(edit self, steps: [Step]) {
+  fixtures.run_all(edit @past, steps)
+  for step in steps {
+    script = script_in(step.source().file)
+    if step is :apply(_) {
+      expect not @environment.has(script)
+      @environment.push(script)
+    } else {
+      expect @environment.has(script)
+      @environment.retain(other => other != script)
+    }
+  }
+}
+
+// Says whether the environment has all that the first blocking file does, if one blocks.
+fn World.answer(edit self) -> Bool {
+  scripts = @folder()
+  file = plan.blockers(scripts, @past).first()?.file() else return false
+  is_there = @environment.has(script_in(file))
+  @past.record(resolution.event_for(scripts, @past, file, if is_there { :done } else { :not_done }))
+  true
+}
+
+fn World.act(edit self, action: Action) {
+  match action {
+    :give_number(script, number) => @give_number(script, number)
+    :apply(last) => {
+      steps = plan.forward(@folder(), @past, Scope { last, allows_late: true }) catch _ { return }
+      @run(steps)
+    }
+    :undo => {
+      steps = plan.backward(@folder(), @past, 1) catch _ { return }
+      @run(steps)
+    }
+    :resolve => while @answer() {}
+  }
+}
+
+test "each script runs exactly once, however it's renumbered" (actions: List<Action>) {
+  var world = World {}
+  for action in [Action.give_number(:a, 1), :give_number(:b, 2), :apply(5)] { world.act(action) }
+  for action in actions { world.act(action) }
+
+  while world.answer() {}
+  world.act(:apply(5))
+  expect Set.of(world.environment) == Set.of(world.numbers.keys())
+  for _ in 0..world.numbers.size { world.act(:undo) }
+  expect world.environment == []
+}
