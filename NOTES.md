@@ -9,17 +9,24 @@
   an undo may destroy what they made, so they all run again at the next `apply`.
 - **May the originals of a consolidated script be deleted?** Yes. An environment that has only some
   of them then can't go on until the others are put back.
+- **A script that isn't one applied script may be another with the same text. Is it asked about
+  again?** Yes. `--as not-done` is about one pair, so it's pending only once no other is left. It's
+  also asked about again if it gets yet another number.
+- **Does a `removed` script still count once a consolidated script lists its number?** Yes, since
+  the table still shows it as `removed`. A new script with its text is renumbered.
 
 ## Rules that must always hold
 1. No change reaches an environment twice, by itself or in a consolidated script, unless it was
    undone in between.
 2. A consolidated script never runs where only some of its originals were applied.
 3. No change is silently left out: after a full `apply` succeeds, the environment has them all.
-4. While a script is edited or half-finished, nothing runs until someone resolves it.
-5. Undoing follows the exact reverse of the order actually applied.
+4. While a script is edited, renumbered or half-finished, nothing runs until someone resolves it.
+5. Undoing follows the exact reverse of the order actually applied, whatever has been renumbered.
 6. Whenever the command is killed or the power fails, the journal knows of every script that may
    have run, and calls none finished that wasn't.
 7. A repeat script runs again when its text has changed.
+8. Giving an applied script a new number, with the same text, never makes it run again unless
+   someone says that it's a different change, or it's undone or taken out.
 
 ## Other rules
 - Hidden files, names that end in `~` or begin with `README`, and subfolders that aren't named like

@@ -1,8 +1,8 @@
 # runonce
 
 Applies a folder's change scripts once in each environment, through a program that you name. It
-notices edited history and late arrivals, undoes scripts, reruns repeat scripts, and lets a
-consolidated script stand in for a long series.
+notices edited history, renumbered scripts and late arrivals, undoes scripts, reruns repeat scripts,
+and lets a consolidated script stand in for a long series.
 
 Build it with `stet build`, and put tmp/main on your PATH as `runonce`. Then, in an empty folder:
 
@@ -68,8 +68,21 @@ it was, or look at the environment and tell `resolve` what you found.
 | The script is | `--as done` | `--as not-done` |
 |-|-|-|
 | half-finished: it failed or was killed | You finished its work. | None of its work is left. |
+| renumbered | It's the same change. | It's a different change. |
 | edited since it was applied | The new text counts as applied. | You took it out by hand. |
 | applied, but missing from the folder | It stays applied. | You took it out by hand. |
+
+A script is *renumbered* if its number isn't in effect, and its text is byte for byte that of an
+applied script that the table shows as `edited`, `missing` or `removed`. Several with one text are
+paired off in order of number. Consolidated and repeat scripts are never renumbered.
+- As the same change, it's applied under its new number. It keeps its place in the order of undoing,
+  and uses the new number's undo script. The old number is free.
+- As a different change, it's pending or late, and the old script is left to be resolved.
+- Resolve a half-finished script first, then renumbered ones, and then the rest. So scripts that all
+  moved up by one are resolved from the top down.
+- **A script that was both renumbered and edited can't be recognized,** and would run as a new
+  change. So does one with the text of a script that's still in place, or that a consolidated script
+  replaced.
 
 In the table, `covered` means that other scripts made that script's changes, and `changed` that a
 repeat script is due. A consolidated script is `partial` where its remaining originals will run, and

@@ -21,6 +21,7 @@ table Cell      | text: Str {
   edited        | "edited"
   missing       | "missing"
   removed       | "removed"  // It's missing, and someone has accepted that.
+  renumbered    | "renumbered"
   half_finished | "half-finished"
   running       | "running"
 }
@@ -88,14 +89,15 @@ fn cells_of(scripts: Folder, column: Column) -> Map<Row, Cell> {
   }
 
   for applied in past.applied {
-    span = applied.change.span()
-    cells[:once(span)] = match plan.drift(scripts, applied) {
+    cells[:once(applied.change.span())] = match plan.drift(scripts, applied) {
       some(:edited(_)) => :edited
       some(_) => :missing
-      none if applied.may_be_missing and not scripts.changes.has(span) => :removed
+      none if plan.is_removed(scripts, applied) => :removed
       none => :applied
     }
   }
+
+  for (_, now) in plan.renumbered(scripts, past) { cells[:once(now.span())] = :renumbered }
 
   for source in scripts.repeats {
     due: Cell = if past.repeated.has(source.file) { :changed } else { :pending }
@@ -122,6 +124,9 @@ fn progress(scripts: Folder, past: History) -> Text {
 
 fn summary(cells: [Cell]) -> Str {
   if cells.has(:running) { return "running" }
-  if cells.any(cell => cell is :edited | :missing | :half_finished | :stranded) { return "blocked" }
+  if cells.any(cell => cell is :edited | :missing | :renumbered | :half_finished | :stranded) {
+    return "blocked"
+  }
+
   if cells.any(cell => cell is :pending | :late | :changed) { "behind" } else { "up to date" }
 }

@@ -114,3 +114,14 @@ test "only one of two people resolves a script" {
     ])
   })
 }
+
+test "only one of two people resolves a renumbered script" {
+  with_staging(() => {
+    expect run_command(apply).exit_code == 0
+    write_file("scripts/2_b", "another")
+    write_file("scripts/3_b", "2_b")
+    check_concurrent("resolve staging 3_b --as done", "resolve staging 3_b --as not-done", reads: [
+      "status",
+    ])
+  })
+}

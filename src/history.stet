@@ -34,6 +34,8 @@ pub type Event =
   | edit_accepted(Span, Source)
   | removal_accepted(Span)
   | withdrawn(Span)
+  | renumbered(was: Change, now: Change)  // They're the same change.
+  | told_apart(was: Change, now: Change)  // They only have the same text.
 
 pub fn Event.text(self) -> Text {
   match self {
@@ -47,11 +49,24 @@ pub fn Event.text(self) -> Text {
     :edit_accepted(_, source) => "accepted the edit of {source.file}"
     :removal_accepted(span) => "accepted the removal of script {span.text()}"
     :withdrawn(span) => "resolved script {span.text()} as not done"
+    :renumbered(was, now) => "resolved {now.source.file} as the same change as {was.source.file}"
+    :told_apart(was, now) =>
+      "resolved {now.source.file} as a different change from {was.source.file}"
   }
 }
 
-// A script that's in effect, as it was when it ran or when an edit of it was last accepted.
-pub data Applied { change: Change, may_be_missing: Bool = false }
+// A script that's in effect, as it was when it ran or when its edit or new number was accepted.
+pub data Applied {
+  change: Change,
+  may_be_missing: Bool = false,
+  lookalikes: List<Change> = [],  // Someone has said that these are different changes.
+}
+
+pub fn Applied.is_told_apart_from(self, change: Change) -> Bool {
+  @lookalikes.any(
+    other => other.span() == change.span() and other.source.checksum == change.source.checksum
+  )
+}
 
 // The event can't follow the ones before it.
 pub data Impossible {}
@@ -131,6 +146,11 @@ pub fn History.record(edit self, event: Event) {
       @applied[at].may_be_missing = true
     }
     :withdrawn(span) => @take_out(@position_to_resolve(span))
+    :renumbered(was, now) => @renumber(@position_to_resolve(was.span()), now)
+    :told_apart(was, now) => {
+      at = @position_to_resolve(was.span())
+      @applied[at].lookalikes.push(now)
+    }
   }
 }
 
@@ -146,6 +166,16 @@ fn History.take_out(edit self, at: Size) {
 
   // What the repeat scripts built on that change may have gone with it.
   @repeated.clear()
+}
+
+fn History.renumber(edit self, at: Size, now: Change) {
+  proved require @unfinished is none
+
+  if @has_any(now.numbers) { fail Impossible {} }
+  for number in @applied[at].change.numbers { @numbers.swap_remove(number) }
+  @numbers.extend(now.numbers)
+  @applied[at].change = now
+  @applied[at].may_be_missing = false
 }
 
 fn History.may_start(self, step: Step) -> Bool {

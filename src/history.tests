@@ -38,3 +38,10 @@ test "only the latest script can be undone" {
   first = past.applied[0].change
   expect past.record(:started(:undo(first.span(), first.source))) fails Impossible {}
 }
+
+test "a script can't be renumbered unless it's applied and its new number is free" {
+  var past = history_after(["1_a", "2_b"])
+  changes = fixtures.folder_of(["1_a", "2_b", "3_c", "4_d"]).changes.values()
+  (was, now) = each((0, 1), (2, 3))
+  expect past.record(:renumbered(changes[was], changes[now])) fails Impossible {}
+}

@@ -445,3 +445,29 @@ test "a copy of a script that's in place or was consolidated is a new change" {
     expect run_command("plan staging") == prints(["apply 003_again.sql"])
   })
 }
+
+test "a different change runs once the old script is resolved" {
+  with_cents_applied(() => {
+    write_file("scripts/003_again.sql", cents)
+    expect resolve("003_again.sql", "not-done") == prints([
+      "resolved 003_again.sql",
+      "still blocked: 002_cents.sql was applied, but is missing from the folder",
+    ])
+
+    expect resolve("002_cents.sql", "done") == prints(["resolved 002_cents.sql"])
+    expect apply() == prints(["apply 003_again.sql"])
+  })
+}
+
+test "the history shows either answer about a renumbered script, with both names" {
+  with_cents_applied(() => {
+    _ = resolve("002_cents.sql", "done")
+    write_file("scripts/003_cents.sql", cents)
+    expect run_command("status staging").stdout.ends_with("  blocked\n")
+
+    (verdict, words) = each(("done", "the same change as"), ("not-done", "a different change from"))
+    expect resolve("003_cents.sql", verdict) == prints(["resolved 003_cents.sql"])
+    expect run_command("history staging").stdout
+      .ends_with("Z  resolved 003_cents.sql as {words} 002_cents.sql\n")
+  })
+}

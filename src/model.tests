@@ -36,9 +36,15 @@ fn Run.file(self) -> Text {
   }
 }
 
-data Ran { script: Script, revision: Int, is_excused: Bool = false }
+data Ran {
+  script: Script,
+  revision: Int,
+  is_excused: Bool = false,
+  differs_from: List<(Script, Int)> = [],
+}
 
-// `present` has the revision of each script in the folder. Each comes with an undo script.
+// `present` has the revision of each script in the folder. Each comes with an undo script. Those
+// that aren't consolidated have the same text if they have the same revision.
 type Model {
   present: Map<Script, Int>,
   views: Int = 0,
@@ -60,15 +66,35 @@ fn Model.entries(self) -> List<Text> {
 
 fn Model.made(self) -> List<Int> { @stack.flat_map(ran => copy ran.script.makes) }
 
-fn Model.first_drifted(self) -> Int? {
-  @stack.find_where(ran => {
-    if @present.get(ran.script) is some(revision) { return revision != ran.revision }
-    is_replaced = @present.keys().any(other => ran.script.makes.all(n => other.makes.has(n)))
-    not is_replaced and not ran.is_excused
-  })
+fn Model.has_drifted(self, ran: Ran) -> Bool {
+  if @present.get(ran.script) is some(revision) { return revision != ran.revision }
+  is_replaced = @present.keys().any(other => ran.script.makes.all(n => other.makes.has(n)))
+  not is_replaced and not ran.is_excused
 }
 
-fn Model.is_blocked(self) -> Bool { @stuck is not none or @first_drifted() is not none }
+fn Model.first_drifted(self) -> Int? { @stack.find_where(ran => @has_drifted(ran)) }
+
+// Returns the lowest renumbered script, and the place in the stack of the one that it's taken for.
+fn Model.first_renumbered(self) -> (Script, Int)? {
+  singles = Script.all.filter(script => script.makes.size == 1)
+  for script in singles {
+    revision = @present.get(script) else continue
+    if @made().has(script.makes[0]) { continue }
+    for earlier in singles {
+      at = @stack.find_where(ran => ran.script == earlier and ran.revision == revision)
+        else continue
+      ran = @stack[at]
+      has_left = @has_drifted(ran) or (ran.is_excused and not @present.has(earlier))
+      if has_left and not ran.differs_from.has((script, revision)) { return (script, at) }
+    }
+  }
+
+  none
+}
+
+fn Model.is_blocked(self) -> Bool {
+  @stuck is not none or @first_renumbered() is not none or @first_drifted() is not none
+}
 
 // Returns none for a refusal.
 fn Model.apply(self, last: Int, allows_late: Bool) -> List<Run>? {
@@ -120,12 +146,24 @@ fn Model.resolve(edit self, is_done: Bool) -> Text? {
     return run.file()
   }
 
+  if @first_renumbered() is some((renumbered, place)) {
+    edit ran = @stack[place]
+    if is_done {
+      ran.script = renumbered
+      ran.is_excused = false
+    } else {
+      ran.differs_from.push((renumbered, ran.revision))
+    }
+
+    return renumbered.file
+  }
+
   at = try @first_drifted()
   script = @stack[at].script
   if not is_done {
     @remove(at)
   } else if @present.get(script) is some(revision) {
-    @stack[at] = Ran { script, revision }
+    @stack[at] = Ran { ..@stack[at], revision, is_excused: false }
   } else {
     @stack[at].is_excused = true
   }

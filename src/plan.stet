@@ -6,19 +6,21 @@ import ./names { Number }
 // Something that a person has to resolve before any script may run.
 pub type Blocker =
   | half_finished(Step)
+  | renumbered(was: Change, now: Change)
   | edited(Change)   // As the folder has it now.
   | missing(Change)  // As it was applied.
 
 pub fn Blocker.file(self) -> Text {
   match self {
     :half_finished(step) => step.source().file
-    :edited(change) | :missing(change) => change.source.file
+    :renumbered(_, change) | :edited(change) | :missing(change) => change.source.file
   }
 }
 
 pub fn Blocker.message(self) -> Text {
   match self {
     :half_finished(_) => "{@file()} is half-finished"
+    :renumbered(was, _) => "{@file()} was applied as {was.source.file}"
     :edited(_) => "{@file()} was edited after it was applied"
     :missing(_) => "{@file()} was applied, but is missing from the folder"
   }
@@ -49,9 +51,11 @@ pub fn Refusal.lines(self) -> List<Text> {
   }
 }
 
+// These are in the order that they have to be resolved, by kind.
 pub fn blockers(scripts: Folder, past: History) -> List<Blocker> {
   var found = List<Blocker>()
   if past.unfinished is some(step) { found.push(:half_finished(step)) }
+  for (was, now) in renumbered(scripts, past) { found.push(:renumbered(was, now)) }
   for applied in past.applied {
     if drift(scripts, applied) is some(blocker) { found.push(blocker) }
   }
@@ -67,6 +71,36 @@ pub fn drift(scripts: Folder, applied: Applied) -> Blocker? {
   } else {
     if applied.may_be_missing or scripts.replaces(was.numbers) { none } else { :missing(was) }
   }
+}
+
+// It's gone from the folder, and someone has accepted that.
+pub fn is_removed(scripts: Folder, applied: Applied) -> Bool {
+  applied.may_be_missing and not scripts.changes.has(applied.change.span())
+}
+
+// Pairs applied scripts that have left their places with new ones of the same text, in order of
+// number. Each pair is the script as it was applied, and as the folder has it now.
+pub fn renumbered(scripts: Folder, past: History) -> List<(Change, Change)> {
+  var unpaired = displaced_by_checksum(scripts, past), pairs = List<(Change, Change)>()
+  for span, now in scripts.changes {
+    if span.is_consolidated() or past.has_any(now.numbers) { continue }
+    edit same_text = unpaired.get(now.source.checksum) else continue
+    at = same_text.find_last_where(applied => not applied.is_told_apart_from(now)) else continue
+    pairs.push((same_text.remove(at).change, now))
+  }
+
+  pairs
+}
+
+// The scripts that the table shows as edited, missing or removed, with the lowest numbers last.
+fn displaced_by_checksum(scripts: Folder, past: History) -> Map<Text, List<Applied>> {
+  past.applied
+    .filter(applied => drift(scripts, applied) is not none or is_removed(scripts, applied))
+    .filter(
+      applied => not (past.unfinished is some(:undo(span, _)) and span == applied.change.span())
+    )
+    .sorted_by(applied => -applied.change.span().first)
+    .group_by(applied => copy applied.change.source.checksum)
 }
 
 // No script is half-finished, and none that was applied has other text in the folder.

@@ -6,12 +6,16 @@ import ./plan
 // Whether the environment has all that the file does, or none of it.
 pub type Verdict = done | not_done
 
-pub type Unresolvable = not_blocking(file: Text) | waits_for(file: Text)
+pub type Unresolvable =
+  | not_blocking(file: Text)
+  | waits_for(file: Text)
+  | waits_for_renumbered(file: Text, was: Text)
 
 pub fn Unresolvable.message(self) -> Text {
   match self {
     :not_blocking(file) => "{file} isn't half-finished, edited or missing"
     :waits_for(file) => "resolve {file} first, since it's half-finished"
+    :waits_for_renumbered(file, was) => "resolve {file} first, since it was applied as {was}"
   }
 }
 
@@ -24,9 +28,16 @@ pub fn event_for(scripts: Folder, past: History, file: Str, verdict: Verdict) ->
     fail Unresolvable.waits_for(step.source().file)
   }
 
+  // An answer about an edited or missing script could forget the text that shows a renumbering.
+  if found[0] is :renumbered(was, now) and blocker is not :renumbered(_, _) {
+    fail Unresolvable.waits_for_renumbered(now.source.file, was.source.file)
+  }
+
   match (blocker, verdict) {
     (:half_finished(_), :done) => :marked_done
     (:half_finished(_), :not_done) => :marked_not_done
+    (:renumbered(was, now), :done) => :renumbered(was, now)
+    (:renumbered(was, now), :not_done) => :told_apart(was, now)
     (:edited(change), :done) => :edit_accepted(change.span(), change.source)
     (:missing(change), :done) => :removal_accepted(change.span())
     (:edited(change) | :missing(change), :not_done) => :withdrawn(change.span())

@@ -56,3 +56,79 @@ test "accepting a longer list of originals doesn't count the new one as applied"
     :done,
   ) fails plan.Refusal.late(["2_b"])
 }
+
+// Resolves the file, and returns what still blocks.
+fn problems_after(entries: [Str], edit past: History, file: Str, verdict: Verdict) -> List<Text> {
+  scripts = folder_of(entries)
+  past.record(event_for(scripts, past, file, verdict))
+  plan.blockers(scripts, past).map(blocker => blocker.message())
+}
+
+fn undo_order(entries: [Str], past: History) -> List<Text> {
+  plan.backward(folder_of(entries), past, past.applied.size).map(step => step.source().file)
+}
+
+test "a renumbered script keeps its place for undoing, and makes no repeat script due" {
+  var past = history_after(["1_a=a", "2_b=b", "views.repeat"])
+  entries: [Str] = ["2_b=b", "2_b.undo", "3_a=a", "3_a.undo", "views.repeat"]
+  expect plan_after(entries, edit past, "3_a", :done) == []
+  expect undo_order(entries, past) == ["2_b.undo", "3_a.undo"]
+}
+
+test "a renumbered script's old number is free" {
+  var past = history_after(["1_a=a", "2_b=b"])
+  expect plan_after(["1_a=a", "2_c=c", "3_b=b"], edit past, "3_b", :done) fails plan.Refusal.late([
+    "2_c",
+  ])
+  expect plan_after(["1_a=a", "2_b=b", "3_c=c"], edit past, "2_b", :done) == ["3_c"]
+}
+
+test "scripts that all moved up by one are resolved from the top down" {
+  var past = history_after(["1_a=a", "2_b=b"])
+  entries: [Str] = ["1_new", "2_a=a", "3_b=b"]
+  expect problems_after(
+    entries,
+    edit past,
+    each("1_new", "2_a"),
+    each(Verdict.all),
+  ) fails Unresolvable.waits_for_renumbered("3_b", "2_b")
+  expect problems_after(entries, edit past, "3_b", :done)
+    == ["2_a was applied as 1_a", "1_new was edited after it was applied"]
+  expect problems_after(entries, edit past, "2_a", :done) == []
+}
+
+test "a different change isn't taken for that script again, but may be for another" {
+  var past = history_after(["1_a=same", "2_b=same"])
+  expect problems_after(["3_c=same"], edit past, "3_c", :not_done)[0] == "3_c was applied as 2_b"
+  expect problems_after(["3_c=same"], edit past, "3_c", :not_done) == [
+    "1_a was applied, but is missing from the folder",
+    "2_b was applied, but is missing from the folder",
+  ]
+
+  _ = problems_after(["3_c=same"], edit past, "1_a", :done)
+  expect plan_after(["03_renamed=same"], edit past, "2_b", :done) == ["03_renamed"]
+  expect plan.blockers(folder_of(["4_c=same"]), past) is [:renumbered(_, _)]
+}
+
+test "calling one text a different change says nothing about the next" {
+  var past = history_after(["1_a=one"])
+  _ = problems_after(["1_a=two", "2_b=one"], edit past, "2_b", :not_done)
+  expect plan_after(["1_a=two", "2_b=one"], edit past, "1_a", :done) == ["2_b"]
+  expect plan.blockers(folder_of(["2_a=two"]), past) is [:renumbered(_, _), :missing(_)]
+}
+
+test "a removed script that comes back with a new number is watched again" {
+  var past = history_after(["1_a=a"])
+  _ = plan_after([], edit past, "1_a", :done)
+  expect plan_after(["2_a=a"], edit past, "2_a", :done) == []
+  expect plan.blockers(folder_of([]), past) is [:missing(_)]
+}
+
+test "a half-finished script is resolved before a renumbered one" {
+  var past = history_after(["1_a=a"])
+  past.record(:started(apply_step("2_b=b")))
+  entries: [Str] = ["3_a=a", "4_b=b"]
+  expect problems_after(entries, edit past, "3_a", :done) fails Unresolvable.waits_for("2_b")
+  expect problems_after(entries, edit past, "2_b", :done)[..2]
+    == ["3_a was applied as 1_a", "4_b was applied as 2_b"]
+}
