@@ -471,3 +471,20 @@ test "the history shows either answer about a renumbered script, with both names
       .ends_with("Z  resolved 003_cents.sql as {words} 002_cents.sql\n")
   })
 }
+
+test "scripts that swapped numbers are undone in the reverse of the order that they ran" {
+  with_staging(["1_a", "2_b"], () => {
+    _ = apply()
+    for (file, text) in [("1_b", "2_b"), ("2_a", "1_a"), ("1_b.undo", ""), ("2_a.undo", "")] {
+      write_file("swapped/{file}", text)
+    }
+
+    (first, second) = each(("1_b", "2_a"), ("2_a", "1_b"))
+    expect run_command("--scripts swapped resolve staging {first} --as done")
+      == prints(["resolved {first}", "still blocked: {second} was edited after it was applied"])
+    expect run_command("--scripts swapped resolve staging {second} --as done")
+      == prints(["resolved {second}"])
+    expect run_command("--scripts swapped plan-undo staging --count 2")
+      == prints(["undo 1_b.undo", "undo 2_a.undo"])
+  })
+}
