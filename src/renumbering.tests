@@ -48,8 +48,7 @@ fn World.run(edit self, steps: [Step]) {
       expect not @environment.has(script)
       @environment.push(script)
     } else {
-      expect @environment.has(script)
-      @environment.retain(other => other != script)
+      expect @environment.pop() == script
     }
   }
 }
@@ -74,18 +73,33 @@ fn World.act(edit self, action: Action) {
       steps = plan.backward(@folder(), @past, 1) catch _ { return }
       @run(steps)
     }
-    :resolve => while @answer() {}
+    :resolve => _ = @answer()
   }
 }
 
-test "each script runs exactly once, however it's renumbered" (actions: List<Action>) {
+fn World.apply_and_undo_all(edit self) {
+  while @answer() {}
+  @act(:apply(5))
+  expect Set.of(@environment) == Set.of(@numbers.keys())
+  for _ in 0..@numbers.size { @act(:undo) }
+  expect @environment == []
+}
+
+test "renumbered scripts run exactly once, and are undone in reverse" (actions: List<Action>) {
   var world = World {}
   for action in [Action.give_number(:a, 1), :give_number(:b, 2), :apply(5)] { world.act(action) }
   for action in actions { world.act(action) }
+  world.apply_and_undo_all()
+}
 
-  while world.answer() {}
+test "so are three applied scripts, for every way to number them" {
+  var world = World {}
+  for at, script in [Script.a, :b, :c] { world.give_number(script, at + 1) }
   world.act(:apply(5))
-  expect Set.of(world.environment) == Set.of(world.numbers.keys())
-  for _ in 0..world.numbers.size { world.act(:undo) }
-  expect world.environment == []
+  for script in [Script.a, :b, :c] { world.give_number(script, each(1..=5)) }
+
+  // The numbers change again when only one answer has been given.
+  world.act(:resolve)
+  world.give_number(each(Script.all), each(1..=5))
+  world.apply_and_undo_all()
 }
