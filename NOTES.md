@@ -1,6 +1,12 @@
 # Notes
 
 ## Open questions about the spec
+- **What if applied scripts swap numbers?** Those numbers are in effect, so the scripts are edited
+  and not renumbered, and each has to be resolved. Simply accepting the edits would break rule 5, so
+  where the texts have only gone round in a ring, each keeps its place in the order of undoing.
+- **What if a script takes the number of an applied one that was deleted, or edited and moved?** It's
+  edited too. Resolving it as not done takes the other out, and it's then renumbered. Accepting it
+  is an ordinary edit, so it's undone in the other's place.
 - **May a late arrival run?** The spec only says that it's noticed. It stops `apply` until someone
   passes `--allow-late`.
 - **Is a script that exits with an error half-finished?** Yes, since only its runner could know

@@ -80,6 +80,8 @@ paired off in order of number. Consolidated and repeat scripts are never renumbe
 - As a different change, it's pending or late, and the old script is left to be resolved.
 - Resolve a half-finished script first, then renumbered ones, and then the rest. So scripts that all
   moved up by one are resolved from the top down.
+- Applied scripts that swap numbers among themselves show as edited. Resolve each as done, and they
+  keep their places in the order of undoing.
 - **A script that was both renumbered and edited can't be recognized,** and would run as a new
   change. So does one with the text of a script that's still in place, or that a consolidated script
   replaced.

@@ -36,6 +36,7 @@ pub type Event =
   | withdrawn(Span)
   | renumbered(was: Change, now: Change)  // They're the same change.
   | told_apart(was: Change, now: Change)  // They only have the same text.
+  | swapped(was: Change, now: Change)     // The same change, under a number that another had.
 
 pub fn Event.text(self) -> Text {
   match self {
@@ -52,6 +53,8 @@ pub fn Event.text(self) -> Text {
     :renumbered(was, now) => "resolved {now.source.file} as the same change as {was.source.file}"
     :told_apart(was, now) =>
       "resolved {now.source.file} as a different change from {was.source.file}"
+    :swapped(was, now) =>
+      "accepted the edit of {now.source.file}, which was applied as {was.source.file}"
   }
 }
 
@@ -59,6 +62,8 @@ pub fn Event.text(self) -> Text {
 pub data Applied {
   change: Change,
   may_be_missing: Bool = false,
+  // It got its number in a swap, and counts as edited until resolved.
+  is_unconfirmed: Bool = false,
   lookalikes: List<Change> = [],  // Someone has said that these are different changes.
 }
 
@@ -66,6 +71,12 @@ pub fn Applied.is_told_apart_from(self, change: Change) -> Bool {
   @lookalikes.any(
     other => other.span() == change.span() and other.source.checksum == change.source.checksum
   )
+}
+
+fn Applied.accept(edit self, source: Source) {
+  @change.source = source
+  @may_be_missing = false
+  @is_unconfirmed = false
 }
 
 // The event can't follow the ones before it.
@@ -138,8 +149,7 @@ pub fn History.record(edit self, event: Event) {
     :not_started(_) | :marked_not_done => if @unfinished.take() is none { fail Impossible {} }
     :edit_accepted(span, source) => {
       at = @position_to_resolve(span)
-      @applied[at].change.source = source
-      @applied[at].may_be_missing = false
+      @applied[at].accept(source)
     }
     :removal_accepted(span) => {
       at = @position_to_resolve(span)
@@ -150,6 +160,16 @@ pub fn History.record(edit self, event: Event) {
     :told_apart(was, now) => {
       at = @position_to_resolve(was.span())
       @applied[at].lookalikes.push(now)
+    }
+    :swapped(was, now) => {
+      at = @position_to_resolve(was.span())
+      other = @position_to_resolve(now.span())
+      if at == other { fail Impossible {} }
+      @applied.edit_two(at, other, (one, another) => {
+        swap(edit one.change.numbers, edit another.change.numbers)
+        one.accept(now.source)
+        another.is_unconfirmed = true
+      })
     }
   }
 }
@@ -174,8 +194,8 @@ fn History.renumber(edit self, at: Size, now: Change) {
   if @has_any(now.numbers) { fail Impossible {} }
   for number in @applied[at].change.numbers { @numbers.swap_remove(number) }
   @numbers.extend(now.numbers)
-  @applied[at].change = now
-  @applied[at].may_be_missing = false
+  @applied[at].change.numbers = now.numbers
+  @applied[at].accept(now.source)
 }
 
 fn History.may_start(self, step: Step) -> Bool {

@@ -479,12 +479,14 @@ test "scripts that swapped numbers are undone in the reverse of the order that t
       write_file("swapped/{file}", text)
     }
 
-    (first, second) = each(("1_b", "2_a"), ("2_a", "1_b"))
+    (first, was, second) = each(("1_b", "2_b", "2_a"), ("2_a", "1_a", "1_b"))
     expect run_command("--scripts swapped resolve staging {first} --as done")
       == prints(["resolved {first}", "still blocked: {second} was edited after it was applied"])
     expect run_command("--scripts swapped resolve staging {second} --as done")
       == prints(["resolved {second}"])
     expect run_command("--scripts swapped plan-undo staging --count 2")
       == prints(["undo 1_b.undo", "undo 2_a.undo"])
+    expect run_command("history staging").stdout
+      .contains("Z  accepted the edit of {first}, which was applied as {was}\n")
   })
 }

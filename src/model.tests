@@ -40,6 +40,7 @@ data Ran {
   script: Script,
   revision: Int,
   is_excused: Bool = false,
+  is_unconfirmed: Bool = false,
   differs_from: List<(Script, Int)> = [],
 }
 
@@ -67,7 +68,10 @@ fn Model.entries(self) -> List<Text> {
 fn Model.made(self) -> List<Int> { @stack.flat_map(ran => copy ran.script.makes) }
 
 fn Model.has_drifted(self, ran: Ran) -> Bool {
-  if @present.get(ran.script) is some(revision) { return revision != ran.revision }
+  if @present.get(ran.script) is some(revision) {
+    return revision != ran.revision or ran.is_unconfirmed
+  }
+
   is_replaced = @present.keys().any(other => ran.script.makes.all(n => other.makes.has(n)))
   not is_replaced and not ran.is_excused
 }
@@ -139,6 +143,18 @@ fn Model.remove(edit self, at: Int) {
   @views_ran = none
 }
 
+// With only two texts, scripts can only swap numbers in pairs.
+fn Model.swap_partner(self, at: Int) -> Int? {
+  one = @stack[at]
+  @stack.find_where(
+    other => one.script.makes.size == 1
+      and other.script.makes.size == 1
+      and one.revision != other.revision
+      and @present.get(one.script) == other.revision
+      and @present.get(other.script) == one.revision
+  )
+}
+
 // Resolves the first blocking script, and returns its name.
 fn Model.resolve(edit self, is_done: Bool) -> Text? {
   if @stuck.take() is some(run) {
@@ -158,12 +174,18 @@ fn Model.resolve(edit self, is_done: Bool) -> Text? {
     return renumbered.file
   }
 
-  at = try @first_drifted()
+  var at = try @first_drifted()
   script = @stack[at].script
   if not is_done {
     @remove(at)
   } else if @present.get(script) is some(revision) {
-    @stack[at] = Ran { ..@stack[at], revision, is_excused: false }
+    if @swap_partner(at) is some(partner) {
+      @stack[at].script = @stack[partner].script
+      @stack[at].is_unconfirmed = true
+      at = partner
+    }
+
+    @stack[at] = Ran { ..@stack[at], script, revision, is_excused: false, is_unconfirmed: false }
   } else {
     @stack[at].is_excused = true
   }

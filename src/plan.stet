@@ -67,7 +67,8 @@ pub fn blockers(scripts: Folder, past: History) -> List<Blocker> {
 pub fn drift(scripts: Folder, applied: Applied) -> Blocker? {
   was = applied.change
   if scripts.changes.get(was.span()) is some(now) {
-    if now.source.checksum == was.source.checksum { none } else { :edited(now) }
+    is_same = now.source.checksum == was.source.checksum and not applied.is_unconfirmed
+    if is_same { none } else { :edited(now) }
   } else {
     if applied.may_be_missing or scripts.replaces(was.numbers) { none } else { :missing(was) }
   }

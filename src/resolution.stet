@@ -1,5 +1,5 @@
 // Turns a person's word about a blocking script into the event that records it.
-import ./folder { Folder }
+import ./folder { Change, Folder }
 import ./history { Event, History }
 import ./plan
 
@@ -38,8 +38,36 @@ pub fn event_for(scripts: Folder, past: History, file: Str, verdict: Verdict) ->
     (:half_finished(_), :not_done) => :marked_not_done
     (:renumbered(was, now), :done) => :renumbered(was, now)
     (:renumbered(was, now), :not_done) => :told_apart(was, now)
-    (:edited(change), :done) => :edit_accepted(change.span(), change.source)
+    (:edited(change), :done) => match swapped_from(scripts, past, change) {
+      some(was) => :swapped(was, change)
+      none => :edit_accepted(change.span(), change.source)
+    }
     (:missing(change), :done) => :removal_accepted(change.span())
     (:edited(change) | :missing(change), :not_done) => :withdrawn(change.span())
   }
+}
+
+// An applied script, and the other text that its number now has.
+data Edit { was: Change, now: Change }
+
+// Scripts that swapped numbers, two or more in a ring, only look edited. If `now` is one of them,
+// this returns it as it was applied, so that it can keep its place in the order of undoing.
+fn swapped_from(scripts: Folder, past: History, now: Change) -> Change? {
+  edits = past.applied.filter_map(applied => {
+    found = try scripts.changes.get(applied.change.span())
+    if found.source.checksum == applied.change.source.checksum { return none }
+    Edit { was: applied.change, now: found }
+  })
+
+  // Follow the text that had this number to its new one, then the text that had that, and so on.
+  var ousted: List<Change> = [(try edits.first_where(each => each.now == now)).was]
+  var by_new_text = edits.group_by(each => copy each.now.source.checksum)
+  while ousted.pop() is some(change) {
+    for each in by_new_text.swap_remove(change.source.checksum) else [] {
+      if each.was.source.checksum == now.source.checksum { return each.was }
+      ousted.push(each.was)
+    }
+  }
+
+  none
 }

@@ -132,3 +132,22 @@ test "a half-finished script is resolved before a renumbered one" {
   expect problems_after(entries, edit past, "2_b", :done)[..2]
     == ["3_a was applied as 1_a", "4_b was applied as 2_b"]
 }
+
+test "scripts whose numbers went round in a ring are each resolved, in any order" {
+  var past = history_after(["1_a=a", "2_b=b", "3_c=c"])
+  entries: [Str] = ["1_c=c", "2_a=a", "3_b=b", "1_c.undo", "2_a.undo", "3_b.undo"]
+  var left: List<Text> = ["1_c", "2_a", "3_b"]
+  while not left.is_empty() {
+    file = left.remove(each(0..left.size))
+    expect problems_after(entries, edit past, file, :done).sorted()
+      == left.map(other => "{other} was edited after it was applied")
+  }
+
+  expect undo_order(entries, past) == ["1_c.undo", "3_b.undo", "2_a.undo"]
+}
+
+test "an edit that only copies another script's old text is no swap" {
+  past = history_after(["1_a=a", "2_b=b"])
+  scripts = folder_of(["1_a=b", each("2_b=b", "2_b=new", "3_c")])
+  expect event_for(scripts, past, "1_a", :done) is :edit_accepted(_, _)
+}
