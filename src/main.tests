@@ -490,3 +490,12 @@ test "scripts that swapped numbers are undone in the reverse of the order that t
       .contains("Z  accepted the edit of {first}, which was applied as {was}\n")
   })
 }
+
+test "originals may be listed in a comment that's closed" {
+  with_staging(["2_b.sql"], () => {
+    write_file("scripts/1-3_all.sql", "/* runonce replaces: 1 2 3 */\n")
+    write_file("scripts/4-5_more.xml", "<!-- runonce replaces: 4 5--> \r\n")
+    expect run_command("list") == prints(["1-3_all.sql", "2_b.sql", "4-5_more.xml"])
+    expect run_command("plan staging") == prints(["apply 1-3_all.sql", "apply 4-5_more.xml"])
+  })
+}
