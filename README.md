@@ -36,8 +36,12 @@ The last command prints:
 | `name.repeat.sql` | Runs whenever its text has changed. These run after all changes, by name. |
 
 A consolidated script lists the number of each of its originals, on one or more lines such as
-`-- runonce replaces: 1 2 5 20`, in any kind of comment. It runs only where none of them was
-applied. Elsewhere the remaining originals run, so keep those until every environment has them.
+`-- runonce replaces: 1 2 5 20`, however the comment begins. The list may end with `*/` or `-->`,
+with or without a space before it, and with only white space after it on that line. Anything else
+after the numbers is refused.
+
+It runs only where none of its originals was applied. Elsewhere the remaining originals run, so keep
+those until every environment has them.
 
 ## Commands
 
