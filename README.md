@@ -103,15 +103,18 @@ Proved, for any folder and journal once they've been read:
 - A plan leaves out no change that was asked for, and a full plan has every repeat script whose
   checksum isn't the recorded one.
 - There's no plan while a script is half-finished, or an applied one has another checksum.
+- No single change script is planned with the text of an applied one, unless that one is still in
+  place, was replaced by a consolidated script, or is recorded as a different change.
 - An undo's plan is the exact reverse of the order in which scripts finished, and an undo script
-  starts only for the latest.
+  starts only for the latest. Recording a new number leaves each text in its place in that order.
 - A script starts only after its start has been added to the journal and synced. A run records it
   as finished only if the runner exited with 0.
 
 Only tested: that it refuses nothing else and carries out the whole plan; the order of a plan, and
-preferring a consolidated script; late and missing scripts; which checksum is recorded for a repeat
+preferring a consolidated script; late and missing scripts; finding what was replaced or recorded as
+different; pairing renumbered scripts, and noticing swaps; which checksum is recorded for a repeat
 script; `resolve`; the table; reading names and lists of originals; and what a journal's lines say
-and how they're read back. The tests include a plain model of the rules, simulated kills, power
-cuts, disk faults and races, and the built program on 20,000 changes.
+and how they're read back. The tests include a plain model of the rules, random renumberings,
+simulated kills, power cuts, disk faults and races, and the built program on 20,000 changes.
 
 Checked at run time: each script's text is compared with the plan just before it starts.

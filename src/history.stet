@@ -131,6 +131,13 @@ pub fn History.record(edit self, event: Event) {
     }
   }
 
+  // A new number leaves each text where it was in that order.
+  claim if succeeds and event is :renumbered(_, _) | :told_apart(_, _) | :swapped(_, _) {
+    @applied.size == (old @applied).size and every at in 0..@applied.size {
+      @applied[at].change.source.checksum == (old @applied)[at].change.source.checksum
+    }
+  }
+
   claim if event is :started(_) | :failed(_) | :not_started(_) | :marked_not_done {
     @applied == old @applied
   }
@@ -156,13 +163,13 @@ pub fn History.record(edit self, event: Event) {
       @applied[at].may_be_missing = true
     }
     :withdrawn(span) => @take_out(@position_to_resolve(span))
-    :renumbered(was, now) => @renumber(@position_to_resolve(was.span()), now)
+    :renumbered(was, now) => @renumber(@position_of_text(was, now), now)
     :told_apart(was, now) => {
-      at = @position_to_resolve(was.span())
+      at = @position_of_text(was, now)
       @applied[at].lookalikes.push(now)
     }
     :swapped(was, now) => {
-      at = @position_to_resolve(was.span())
+      at = @position_of_text(was, now)
       other = @position_to_resolve(now.span())
       if at == other { fail Impossible {} }
       @applied.edit_two(at, other, (one, another) => {
@@ -179,6 +186,13 @@ fn History.position_to_resolve(self, span: Span) -> Size {
   @applied.find_last_where(applied => applied.change.span() == span) else fail Impossible {}
 }
 
+// Finds `was`, which has to be in effect with the text of `now`.
+fn History.position_of_text(self, was: Change, now: Change) -> Size {
+  at = @position_to_resolve(was.span())
+  if @applied[at].change.source.checksum != now.source.checksum { fail Impossible {} }
+  at
+}
+
 fn History.take_out(edit self, at: Size) {
   proved require @unfinished is none
 
@@ -189,10 +203,22 @@ fn History.take_out(edit self, at: Size) {
 }
 
 fn History.renumber(edit self, at: Size, now: Change) {
-  proved require @unfinished is none
+  proved require @unfinished is none and at < @applied.size
 
   if @has_any(now.numbers) { fail Impossible {} }
+  prove every other in 0..@applied.size {
+    if other != at {
+      every number in @applied[other].change.numbers { not @applied[at].change.numbers.has(number) }
+    }
+  }
+
   for number in @applied[at].change.numbers { @numbers.swap_remove(number) }
+  prove every other in 0..@applied.size {
+    if other != at {
+      every number in @applied[other].change.numbers { @numbers.has(number) }
+    }
+  }
+
   @numbers.extend(now.numbers)
   @applied[at].change.numbers = now.numbers
   @applied[at].accept(now.source)

@@ -39,9 +39,9 @@ test "only the latest script can be undone" {
   expect past.record(:started(:undo(first.span(), first.source))) fails Impossible {}
 }
 
-test "a script can't be renumbered unless it's applied and its new number is free" {
+test "a script can't be renumbered unless it's applied with that text, and its new number is free" {
   var past = history_after(["1_a", "2_b"])
-  changes = fixtures.folder_of(["1_a", "2_b", "3_c", "4_d"]).changes.values()
-  (was, now) = each((0, 1), (2, 3))
+  changes = fixtures.folder_of(["1_a", "2_b", "3_c", "4_d", "5_e=other"]).changes.values()
+  (was, now) = each((0, 1), (2, 3), (0, 4))
   expect past.record(:renumbered(changes[was], changes[now])) fails Impossible {}
 }

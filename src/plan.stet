@@ -82,9 +82,14 @@ pub fn is_removed(scripts: Folder, applied: Applied) -> Bool {
 // Pairs applied scripts that have left their places with new ones of the same text, in order of
 // number. Each pair is the script as it was applied, and as the folder has it now.
 pub fn renumbered(scripts: Folder, past: History) -> List<(Change, Change)> {
+  claim if result.is_empty() and past.unfinished is none { are_all_told_apart(scripts, past) }
+
   var unpaired = displaced_by_checksum(scripts, past), pairs = List<(Change, Change)>()
-  for span, now in scripts.changes {
-    if span.is_consolidated() or past.has_any(now.numbers) { continue }
+  spec at_first = unpaired
+  for _, now in scripts.changes {
+    invariant if pairs.is_empty() { identical(unpaired, at_first) }
+
+    if now.span().is_consolidated() or past.has_any(now.numbers) { continue }
     edit same_text = unpaired.get(now.source.checksum) else continue
     at = same_text.find_last_where(applied => not applied.is_told_apart_from(now)) else continue
     pairs.push((same_text.remove(at).change, now))
@@ -93,10 +98,35 @@ pub fn renumbered(scripts: Folder, past: History) -> List<(Change, Change)> {
   pairs
 }
 
-// The scripts that the table shows as edited, missing or removed, with the lowest numbers last.
+// No new script could still be taken for a displaced one.
+spec fn are_all_told_apart(scripts: Folder, past: History) -> Bool {
+  every _, now in scripts.changes {
+    if not now.span().is_consolidated() and not past.has_any(now.numbers) {
+      every applied in past.applied {
+        if is_displaced(scripts, applied)
+            and applied.change.source.checksum == now.source.checksum {
+          applied.is_told_apart_from(now)
+        }
+      }
+    }
+  }
+}
+
+// The table shows it as edited, missing or removed.
+fn is_displaced(scripts: Folder, applied: Applied) -> Bool {
+  drift(scripts, applied) is not none or is_removed(scripts, applied)
+}
+
+// Each list has its lowest numbers last. A script that's being undone shows as half-finished.
 fn displaced_by_checksum(scripts: Folder, past: History) -> Map<Text, List<Applied>> {
+  claim every applied in past.applied {
+    if past.unfinished is none and is_displaced(scripts, applied) {
+      result.get(applied.change.source.checksum) is some(same_text) and same_text.has(applied)
+    }
+  }
+
   past.applied
-    .filter(applied => drift(scripts, applied) is not none or is_removed(scripts, applied))
+    .filter(applied => is_displaced(scripts, applied))
     .filter(
       applied => not (past.unfinished is some(:undo(span, _)) and span == applied.change.span())
     )
@@ -114,7 +144,9 @@ spec fn is_settled(scripts: Folder, past: History) -> Bool {
 }
 
 fn refuse_if_blocked(scripts: Folder, past: History) {
-  claim if succeeds { is_settled(scripts, past) }
+  claim if succeeds {
+    is_settled(scripts, past) and are_all_told_apart(scripts, past)
+  }
 
   found = blockers(scripts, past)
   if not found.is_empty() { fail Refusal.blocked(found) }
@@ -123,6 +155,10 @@ fn refuse_if_blocked(scripts: Folder, past: History) {
 // Returns the scripts that bring the environment up to change `last`, in order. A consolidated
 // script comes before its originals, so it's chosen in their place wherever it can be.
 pub fn pending_changes(scripts: Folder, past: History, last: Number) -> List<Change> {
+  claim every change in result {
+    any _, each in scripts.changes { each == change }
+  }
+
   claim every change in result {
     every number in change.numbers { not past.numbers.has(number) }
   }
@@ -171,6 +207,16 @@ spec fn is_planned(number: Number, steps: [Step]) -> Bool {
   any step in steps { step is :apply(change) and change.numbers.has(number) }
 }
 
+// The applied script has other text, or the folder still has it or a consolidated script in its
+// place, or someone has said that the two differ.
+spec fn is_another_change(scripts: Folder, applied: Applied, change: Change) -> Bool {
+  was = applied.change
+  was.source.checksum != change.source.checksum
+    or (scripts.changes.get(was.span()) is some(now) and now.source.checksum == was.source.checksum)
+    or (not scripts.changes.has(was.span()) and scripts.replaces(was.numbers))
+    or applied.is_told_apart_from(change)
+}
+
 pub fn forward(scripts: Folder, past: History, scope: Scope) -> List<Step> {
   claim if succeeds { is_settled(scripts, past) }
 
@@ -189,6 +235,15 @@ pub fn forward(scripts: Folder, past: History, scope: Scope) -> List<Step> {
         if result[earlier] is :apply(one) and result[later] is :apply(other) {
           are_apart(one, other)
         }
+      }
+    }
+  }
+
+  // A new number never makes an applied text run again.
+  claim if succeeds {
+    every step in result {
+      if step is :apply(change) and not change.span().is_consolidated() {
+        every applied in past.applied { is_another_change(scripts, applied, change) }
       }
     }
   }
