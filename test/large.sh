@@ -34,3 +34,14 @@ grep -q "^state  *up to date  *up to date$" status
 test "$("$PROGRAM" plan-undo old --count $count | tail -n 1)" = "undo 1_a.undo.sh"
 test "$("$PROGRAM" undo old --run sh --count 2 | tail -n 1)" = "undo $((count - 1))_a.undo.sh"
 test "$("$PROGRAM" plan old | wc -l)" -eq 2
+
+# Every script is renumbered, and they all have one text.
+mkdir moved
+awk -v count=$count 'BEGIN {
+  for (n = count + 1; n <= 2 * count; n++) { printf "" > ("moved/" n "_b.sh"); close("moved/" n "_b.sh") }
+}'
+
+test "$("$PROGRAM" --scripts moved status old | grep -c ' renumbered$')" -eq $((count - 2))
+"$PROGRAM" --scripts moved resolve old $((count + 7))_b.sh --as done > left
+test "$(grep -c ' was applied as ' left)" -eq $((count - 3))
+"$PROGRAM" history old | tail -n 1 | grep -q " $((count + 7))_b.sh as the same change as 7_a.sh$"
