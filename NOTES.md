@@ -4,9 +4,9 @@
 - **What if applied scripts swap numbers?** Those numbers are in effect, so the scripts are edited
   and not renumbered, and each has to be resolved. Simply accepting the edits would break rule 5, so
   where the texts have only gone round in a ring, each keeps its place in the order of undoing.
-- **What if a script takes the number of an applied one that was deleted, or edited and moved?** It's
-  edited too. Resolving it as not done takes the other out, and it's then renumbered. Accepting it
-  is an ordinary edit, so it's undone in the other's place.
+- **What if a script takes the number of an applied one that was deleted, or edited and moved?**
+  It's edited too. Resolving it as not done takes the other out, and it's then renumbered. Accepting
+  it is an ordinary edit, so it's undone in the other's place.
 - **May a late arrival run?** The spec only says that it's noticed. It stops `apply` until someone
   passes `--allow-late`.
 - **Is a script that exits with an error half-finished?** Yes, since only its runner could know
@@ -15,9 +15,9 @@
   an undo may destroy what they made, so they all run again at the next `apply`.
 - **May the originals of a consolidated script be deleted?** Yes. An environment that has only some
   of them then can't go on until the others are put back.
-- **A script that isn't one applied script may be another with the same text. Is it asked about
-  again?** Yes. `--as not-done` is about one pair, so it's pending only once no other is left. It's
-  also asked about again if it gets yet another number.
+- **After `--as not-done`, may a script be taken for another applied one with the same text?** Yes,
+  since that answer is about one pair. It's pending once no other is left, and is asked about again
+  if it gets yet another number.
 - **Does a `removed` script still count once a consolidated script lists its number?** Yes, since
   the table still shows it as `removed`. A new script with its text is renumbered.
 

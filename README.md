@@ -87,8 +87,10 @@ paired off in order of number. Consolidated and repeat scripts are never renumbe
 - Applied scripts that swap numbers among themselves show as edited. Resolve each as done, and they
   keep their places in the order of undoing.
 - **A script that was both renumbered and edited can't be recognized,** and would run as a new
-  change. So does one with the text of a script that's still in place, or that a consolidated script
-  replaced.
+  change. Nor can one whose new number is only in a consolidated script, so keep that original until
+  every environment has resolved it.
+- A new script with the text of one that's still in place, or that a consolidated script replaced,
+  is an ordinary new change.
 
 In the table, `covered` means that other scripts made that script's changes, and `changed` that a
 repeat script is due. A consolidated script is `partial` where its remaining originals will run, and

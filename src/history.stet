@@ -206,6 +206,8 @@ fn History.renumber(edit self, at: Size, now: Change) {
   proved require @unfinished is none and at < @applied.size
 
   if @has_any(now.numbers) { fail Impossible {} }
+
+  // No other script has the old number, so freeing it takes nothing from them.
   prove every other in 0..@applied.size {
     if other != at {
       every number in @applied[other].change.numbers { not @applied[at].change.numbers.has(number) }

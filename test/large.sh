@@ -38,7 +38,9 @@ test "$("$PROGRAM" plan old | wc -l)" -eq 2
 # Every script is renumbered, and they all have one text.
 mkdir moved
 awk -v count=$count 'BEGIN {
-  for (n = count + 1; n <= 2 * count; n++) { printf "" > ("moved/" n "_b.sh"); close("moved/" n "_b.sh") }
+  for (n = count + 1; n <= 2 * count; n++) {
+    printf "" > ("moved/" n "_b.sh"); close("moved/" n "_b.sh")
+  }
 }'
 
 test "$("$PROGRAM" --scripts moved status old | grep -c ' renumbered$')" -eq $((count - 2))
