@@ -1,5 +1,5 @@
 // What an environment has received, as told by the events in its journal.
-import ./folder { Change, Source, are_apart }
+import ./folder { Change, Numbers, Source, are_apart }
 import ./names { Number, Span }
 
 // One run of one script.
@@ -79,6 +79,11 @@ fn Applied.accept(edit self, source: Source) {
   @is_unconfirmed = false
 }
 
+// The script is watched afresh, under this name and text and these numbers.
+spec fn Applied.accepted_as(self, source: Source, numbers: Numbers) -> Applied {
+  Applied { change: Change { source, numbers }, lookalikes: @lookalikes }
+}
+
 // The event can't follow the ones before it.
 pub data Impossible {}
 
@@ -131,6 +136,27 @@ pub fn History.record(edit self, event: Event) {
     }
   }
 
+  // Taking a script out, or accepting an edit or a removal, leaves the others as they were.
+  claim if succeeds and event is :withdrawn(span) {
+    any at, was in old @applied {
+      was.change.span() == span and @applied == (old @applied).without(at)
+    }
+  }
+
+  claim if succeeds and event is :edit_accepted(span, source) {
+    any at, was in old @applied {
+      was.change.span() == span
+        and @applied == (old @applied).with_item_at(at, was.accepted_as(source, was.change.numbers))
+    }
+  }
+
+  claim if succeeds and event is :removal_accepted(span) {
+    any at, was in old @applied {
+      was.change.span() == span
+        and @applied == (old @applied).with_item_at(at, Applied { ..was, may_be_missing: true })
+    }
+  }
+
   // A new number leaves each text where it was in that order.
   claim if succeeds and event is :renumbered(_, _) | :told_apart(_, _) | :swapped(_, _) {
     @applied.size == (old @applied).size and every at in 0..@applied.size {
@@ -143,6 +169,15 @@ pub fn History.record(edit self, event: Event) {
   }
 
   claim if event is :failed(_) { @unfinished == old @unfinished }
+
+  // A step stays unfinished until it ends or is resolved, and nothing else is resolved meanwhile.
+  claim if succeeds and event is not :started(_) | :failed(_) { @unfinished is none }
+  claim if succeeds {
+    (old @unfinished is not none)
+      == (event is :finished | :failed(_) | :not_started(_) | :marked_done | :marked_not_done)
+  }
+
+  claim if fails { identical(self, old self) }
 
   match event {
     :created => fail Impossible {}

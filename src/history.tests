@@ -45,3 +45,23 @@ test "a script can't be renumbered unless it's applied with that text, and its n
   (was, now) = each((0, 1), (2, 3), (0, 4))
   expect past.record(:renumbered(changes[was], changes[now])) fails Impossible {}
 }
+
+test "resolving a script in the middle leaves the others in their order" {
+  var past = history_after(["1_a", "2_b", "3_c", "4_d"])
+  span = past.applied[1].change.span()
+  (event, files): (Event, [Str]) = each(
+    (:withdrawn(span), ["1_a", "3_c", "4_d"]),
+    (:removal_accepted(span), ["1_a", "2_b", "3_c", "4_d"]),
+    (:edit_accepted(span, apply_step("2_new=new").source()), ["1_a", "2_new", "3_c", "4_d"]),
+  )
+
+  past.record(event)
+  expect past.applied.map(applied => applied.change.source.file[..]) == files
+}
+
+test "no other script is resolved while a step is unfinished" {
+  var past = history_after(["1_a"])
+  span = past.applied[0].change.span()
+  past.record(:started(apply_step("2_b")))
+  expect past.record(each(:withdrawn(span), :removal_accepted(span))) fails Impossible {}
+}
