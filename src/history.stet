@@ -84,6 +84,10 @@ spec fn Applied.accepted_as(self, source: Source, numbers: Numbers) -> Applied {
   Applied { change: Change { source, numbers }, lookalikes: @lookalikes }
 }
 
+spec fn Applied.moved_to(self, numbers: Numbers) -> Applied {
+  Applied { ..self, change: Change { ..@change, numbers }, is_unconfirmed: true }
+}
+
 // The event can't follow the ones before it.
 pub data Impossible {}
 
@@ -161,6 +165,38 @@ pub fn History.record(edit self, event: Event) {
   claim if succeeds and event is :renumbered(_, _) | :told_apart(_, _) | :swapped(_, _) {
     @applied.size == (old @applied).size and every at in 0..@applied.size {
       @applied[at].change.source.checksum == (old @applied)[at].change.source.checksum
+    }
+  }
+
+  // The script that had the old number gets the new one, and no other script changes.
+  claim if succeeds and event is :renumbered(before, now) {
+    any at, was in old @applied {
+      was.change.span() == before.span()
+        and @applied == (old @applied).with_item_at(at, was.accepted_as(now.source, now.numbers))
+    }
+  }
+
+  // In a swap, the script that had the new number gets the old one, and still has to be resolved.
+  claim if succeeds and event is :swapped(before, now) {
+    any at, was in old @applied {
+      was.change.span() == before.span() and any other_at, other in old @applied {
+        other_at != at
+          and other.change.span() == now.span()
+          and @applied
+            == (old @applied)
+              .with_item_at(at, was.accepted_as(now.source, other.change.numbers))
+              .with_item_at(other_at, other.moved_to(was.change.numbers))
+      }
+    }
+  }
+
+  // Calling two scripts different is only about that pair.
+  claim if succeeds and event is :told_apart(before, now) {
+    any at, was in old @applied {
+      was.change.span() == before.span()
+        and @applied[at].lookalikes == was.lookalikes + [now]
+        and @applied
+          == (old @applied).with_item_at(at, Applied { ..was, lookalikes: @applied[at].lookalikes })
     }
   }
 

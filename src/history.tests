@@ -65,3 +65,9 @@ test "no other script is resolved while a step is unfinished" {
   past.record(:started(apply_step("2_b")))
   expect past.record(each(:withdrawn(span), :removal_accepted(span))) fails Impossible {}
 }
+
+test "a script can't swap numbers with itself, or with one that isn't applied" {
+  var past = history_after(["1_a=a", "2_b=b"])
+  now = fixtures.folder_of([each("1_a=a", "3_a=a")]).changes.values()[0]
+  expect past.record(:swapped(past.applied[0].change, now)) fails Impossible {}
+}
