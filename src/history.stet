@@ -213,6 +213,23 @@ pub fn History.record(edit self, event: Event) {
       == (event is :finished | :failed(_) | :not_started(_) | :marked_done | :marked_not_done)
   }
 
+  // A repeat script's checksum is forgotten as it starts, and recorded only once it's done.
+  claim if succeeds and event is :started(:repeat(source)) {
+    not @repeated.has(source.file) and @has_same_repeats(old self, but: source.file)
+  }
+
+  claim if succeeds and old @is_repeat_ended_by(event) and old @unfinished is some(step) {
+    @repeated.get(step.source().file) == step.source().checksum
+      and @has_same_repeats(old self, but: step.source().file)
+  }
+
+  // Taking any change out makes them all due. Nothing else does, not even a new number.
+  claim if succeeds and @applied.size < (old @applied).size { @repeated.is_empty() }
+  claim @repeated == old @repeated
+    or @applied.size < (old @applied).size
+    or event is :started(:repeat(_))
+    or old @is_repeat_ended_by(event)
+
   claim if fails { identical(self, old self) }
 
   match event {
@@ -249,6 +266,16 @@ pub fn History.record(edit self, event: Event) {
         another.is_unconfirmed = true
       })
     }
+  }
+}
+
+spec fn History.is_repeat_ended_by(self, event: Event) -> Bool {
+  @unfinished is some(:repeat(_)) and event is :finished | :marked_done
+}
+
+spec fn History.has_same_repeats(self, other: History, but: Text) -> Bool {
+  every file: Text {
+    file == but or @repeated.get(file) == other.repeated.get(file)
   }
 }
 

@@ -71,3 +71,14 @@ test "a script can't swap numbers with itself, or with one that isn't applied" {
   now = fixtures.folder_of([each("1_a=a", "3_a=a")]).changes.values()[0]
   expect past.record(:swapped(past.applied[0].change, now)) fails Impossible {}
 }
+
+test "a repeat script has a checksum only once it's done, and the others keep theirs" {
+  var past = history_after(["a.repeat=old", "b.repeat=old"])
+  source = fixtures.folder_of(["a.repeat=new"]).repeats[0]
+  past.record(:started(:repeat(source)))
+  ending: Event = each(:finished, :marked_done, :failed(""), :not_started(""), :marked_not_done)
+  past.record(ending)
+  expect past.repeated.get("a.repeat")
+    == if ending is :finished | :marked_done { source.checksum } else { none }
+  expect past.repeated["b.repeat"] == folder.checksum_of("old")
+}
