@@ -33,6 +33,11 @@ pub type Folder {
     every number in change.numbers { @outermost.has(number) }
   }
 
+  claim every span, change in @changes { change.span() == span }
+  claim every number, span in @outermost {
+    @changes.get(span) is some(change) and change.numbers.has(number)
+  }
+
 pub type Invalid =
   | bad_name(file: Text)
   | same_number(file: Text, other: Text)
@@ -97,8 +102,16 @@ fn numbers_of(file: Str, span: Span, text: [u8]) -> Numbers {
   numbers
 }
 
+pub spec fn Folder.has_consolidated(self, numbers: Numbers) -> Bool {
+  any span, change in @changes {
+    span.first < span.last and every number in numbers { change.numbers.has(number) }
+  }
+}
+
 // Returns true if the folder has a consolidated script that makes all of these changes.
 pub fn Folder.replaces(self, numbers: Numbers) -> Bool {
+  claim if result { @has_consolidated(numbers) }
+
   @outermost.get(numbers[0]) is some(span)
     and span.is_consolidated()
     and numbers.all(number => @outermost.get(number) == span)
@@ -136,6 +149,10 @@ fn outermost_of(changes: Map<Span, Change>) -> Map<Number, Span> {
     every number in change.numbers { result.has(number) }
   }
 
+  claim every number, span in result {
+    changes.get(span) is some(change) and change.numbers.has(number)
+  }
+
   var outermost = Map<Number, Span>()
   for span, change in changes {
     for number in change.numbers {
@@ -148,6 +165,10 @@ fn outermost_of(changes: Map<Span, Change>) -> Map<Number, Span> {
 
 // A consolidated script takes the place of its first original, and comes just before it.
 fn in_running_order(take changes: List<Change>) -> Map<Span, Change> {
+  claim if succeeds {
+    every span, change in result { change.span() == span }
+  }
+
   changes.sort_by(change => (change.span().first, -change.numbers.size))
   var by_span = Map<Span, Change>()
   for change in take changes {

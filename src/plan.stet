@@ -53,6 +53,8 @@ pub fn Refusal.lines(self) -> List<Text> {
 
 // These are in the order that they have to be resolved, by kind.
 pub fn blockers(scripts: Folder, past: History) -> List<Blocker> {
+  claim if is_untouched(scripts, past) { result.is_empty() }
+
   var found = List<Blocker>()
   if past.unfinished is some(step) { found.push(:half_finished(step)) }
   for (was, now) in renumbered(scripts, past) { found.push(:renumbered(was, now)) }
@@ -83,11 +85,13 @@ pub fn is_removed(scripts: Folder, applied: Applied) -> Bool {
 // number. Each pair is the script as it was applied, and as the folder has it now.
 pub fn renumbered(scripts: Folder, past: History) -> List<(Change, Change)> {
   claim if result.is_empty() and past.unfinished is none { are_all_told_apart(scripts, past) }
+  claim if is_untouched(scripts, past) { result.is_empty() }
 
   var unpaired = displaced_by_checksum(scripts, past), pairs = List<(Change, Change)>()
   spec at_first = unpaired
   for _, now in scripts.changes {
     invariant if pairs.is_empty() { identical(unpaired, at_first) }
+    invariant if at_first.is_empty() { pairs.is_empty() }
 
     if now.span().is_consolidated() or past.has_any(now.numbers) { continue }
     edit same_text = unpaired.get(now.source.checksum) else continue
@@ -125,6 +129,8 @@ fn displaced_by_checksum(scripts: Folder, past: History) -> Map<Text, List<Appli
     }
   }
 
+  claim if is_untouched(scripts, past) { result.is_empty() }
+
   past.applied
     .filter(applied => is_displaced(scripts, applied))
     .filter(
@@ -134,19 +140,41 @@ fn displaced_by_checksum(scripts: Folder, past: History) -> Map<Text, List<Appli
     .group_by(applied => copy applied.change.source.checksum)
 }
 
-// No script is half-finished, and none that was applied has other text in the folder.
+// No script is half-finished, edited or missing, and no swap is half resolved.
 spec fn is_settled(scripts: Folder, past: History) -> Bool {
   past.unfinished is none and every applied in past.applied {
     if scripts.changes.get(applied.change.span()) is some(now) {
-      now.source.checksum == applied.change.source.checksum
+      now.source.checksum == applied.change.source.checksum and not applied.is_unconfirmed
+    } else {
+      applied.may_be_missing or scripts.has_consolidated(applied.change.numbers)
     }
+  }
+}
+
+// No single script that has yet to run is an applied one under a new number.
+spec fn is_none_renumbered(scripts: Folder, past: History) -> Bool {
+  every span, now in scripts.changes {
+    if span.first == span.last and every number in now.numbers { not past.numbers.has(number) } {
+      every applied in past.applied { is_another_change(scripts, applied, now) }
+    }
+  }
+}
+
+// Every step has ended, and the folder has each applied script just as it was applied.
+spec fn is_untouched(scripts: Folder, past: History) -> Bool {
+  past.unfinished is none and every applied in past.applied {
+    scripts.changes.get(applied.change.span()) is some(now)
+      and now.source.checksum == applied.change.source.checksum
+      and not applied.is_unconfirmed
   }
 }
 
 fn refuse_if_blocked(scripts: Folder, past: History) {
   claim if succeeds {
-    is_settled(scripts, past) and are_all_told_apart(scripts, past)
+    is_settled(scripts, past) and is_none_renumbered(scripts, past)
   }
+
+  claim if is_untouched(scripts, past) { succeeds }
 
   found = blockers(scripts, past)
   if not found.is_empty() { fail Refusal.blocked(found) }
@@ -213,12 +241,18 @@ spec fn is_another_change(scripts: Folder, applied: Applied, change: Change) -> 
   was = applied.change
   was.source.checksum != change.source.checksum
     or (scripts.changes.get(was.span()) is some(now) and now.source.checksum == was.source.checksum)
-    or (not scripts.changes.has(was.span()) and scripts.replaces(was.numbers))
-    or applied.is_told_apart_from(change)
+    or (not scripts.changes.has(was.span()) and scripts.has_consolidated(was.numbers))
+    or any other in applied.lookalikes {
+      other.span() == change.span() and other.source.checksum == change.source.checksum
+    }
 }
 
 pub fn forward(scripts: Folder, past: History, scope: Scope) -> List<Step> {
-  claim if succeeds { is_settled(scripts, past) }
+  claim if succeeds {
+    is_settled(scripts, past) and is_none_renumbered(scripts, past)
+  }
+
+  claim if fails Refusal.blocked(_) { not is_untouched(scripts, past) }
 
   // No script runs where any of its changes was made, by an earlier run or earlier in this one.
   claim if succeeds {
@@ -296,7 +330,11 @@ fn refuse_if_late(changes: [Change], past: History) {
 
 // Plans to undo the `count` scripts that were applied last, whatever their numbers are.
 pub fn backward(scripts: Folder, past: History, count: Size) -> List<Step> {
-  claim if succeeds { is_settled(scripts, past) }
+  claim if succeeds {
+    is_settled(scripts, past) and is_none_renumbered(scripts, past)
+  }
+
+  claim if fails Refusal.blocked(_) { not is_untouched(scripts, past) }
   claim if succeeds {
     result.size == count and count <= past.applied.size and every at in 0..count {
       result[at] is :undo(span, source)
