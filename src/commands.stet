@@ -3,6 +3,7 @@ import io
 import printf
 import ./comparison { Column }
 import ./execute
+import ./folder { Folder }
 import ./history { History, Step }
 import ./journal { Environment }
 import ./plan { Scope }
@@ -37,6 +38,24 @@ pub fn apply(
   scope: Scope,
   runner: Runner,
 ) {
+  // What's carried out is the plan for this scope, this folder and the journal that's held open.
+  claim before execute.run_all(log, steps, _, _) {
+    any plan.forward(folder, past, asked) returned planned {
+      planned == steps
+        and asked == scope
+        and is_read_from(folder, script_folder)
+        and identical(past, log.past)
+    }
+  }
+
+  claim before execute.run_all(log, _, from, program) {
+    log.environment == environment and identical(from, script_folder) and identical(program, runner)
+  }
+
+  claim before scripts.load(_) { journal.open returned _ }
+  claim execute.run_all.calls.size <= 1
+  claim if succeeds { execute.run_all returned _ }
+
   var log = journal.open(journals, environment)
   steps = plan.forward(scripts.load(script_folder), log.past, scope)
   if steps.is_empty() { say("nothing to do") }
@@ -55,6 +74,24 @@ pub fn undo(
   count: Size,
   runner: Runner,
 ) {
+  // These are the claims of `apply`, for the plan that undoes.
+  claim before execute.run_all(log, steps, _, _) {
+    any plan.backward(folder, past, asked) returned planned {
+      planned == steps
+        and asked == count
+        and is_read_from(folder, script_folder)
+        and identical(past, log.past)
+    }
+  }
+
+  claim before execute.run_all(log, _, from, program) {
+    log.environment == environment and identical(from, script_folder) and identical(program, runner)
+  }
+
+  claim before scripts.load(_) { journal.open returned _ }
+  claim execute.run_all.calls.size <= 1
+  claim if succeeds { execute.run_all returned _ }
+
   var log = journal.open(journals, environment)
   steps = plan.backward(scripts.load(script_folder), log.past, count)
   execute.run_all(edit log, steps, script_folder, runner)
@@ -88,6 +125,12 @@ pub fn show_status(script_folder: Path, journals: Path, named: [Environment]) {
   })
 
   io.write_stdout(comparison.render(scripts.load(script_folder), columns))
+}
+
+spec fn is_read_from(folder: Folder, script_folder: Path) -> Bool {
+  last scripts.load(from) returned loaded
+    and identical(from, script_folder)
+    and identical(loaded, folder)
 }
 
 // Waits for any run to end, since its current script would look half-finished.

@@ -25,6 +25,20 @@ pub fn Halt.message(self) -> Text {
 }
 
 pub fn run_all(edit log: Journal, steps: [Step], script_folder: Path, program: Runner) {
+  // The steps run in order, each once, and only after the one before has finished.
+  claim before Runner.run(runner, _, step, _) {
+    identical(runner, program) and steps.get(Runner.run.calls.size) == step
+  }
+
+  claim before Runner.run(_, _, _, _) {
+    run_step never failed and every Runner.run returned ending { ending is :finished }
+  }
+
+  // It only succeeds once all of them have.
+  claim if succeeds {
+    Runner.run.calls.size == steps.size and every Runner.run returned ending { ending is :finished }
+  }
+
   // A signal waits for the current script, since cutting that off would leave it half-finished.
   // Ctrl-C reaches the runner too, which can decide for itself.
   sockets.receive_signals([:int, :term, :hup], signals => {
@@ -45,8 +59,11 @@ fn run_step(edit log: Journal, step: Step, script_folder: Path, program: Runner)
     event == :started(step) or last Runner.run returned ending and ending == event
   }
 
+  claim before Runner.run(runner, _, running, _) { identical(runner, program) and running == step }
   claim Runner.run.calls.size <= 1
   claim if succeeds { Runner.run returned :finished }
+  claim after Runner.run returned ending { Journal.record(event: ending) called }
+  claim if succeeds { Journal.record never failed }
 
   // Earlier steps may have taken hours, and the journal has to describe the text that runs.
   source = step.source()

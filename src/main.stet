@@ -14,6 +14,8 @@ import ./runner { Runner }
 // No other code starts a script, so what's claimed of `run_step` holds for every command.
 claim never uses programs except [Runner.run]
 claim never uses Runner.run except [execute.run_step]
+claim never uses execute.run_step except [execute.run_all]
+claim never uses execute.run_all except [commands.apply, commands.undo]
 
 // Applies a folder's change scripts once in each environment.
 data Options {
