@@ -34,6 +34,8 @@ pub fn run_all(edit log: Journal, steps: [Step], script_folder: Path, program: R
     run_step never failed and every Runner.run returned ending { ending is :finished }
   }
 
+  claim before run_step(_, _, from, _) { identical(from, script_folder) }
+
   // It only succeeds once all of them have.
   claim if succeeds {
     Runner.run.calls.size == steps.size and every Runner.run returned ending { ending is :finished }
@@ -55,6 +57,15 @@ fn run_step(edit log: Journal, step: Step, script_folder: Path, program: Runner)
     last Journal.record(_, event) returned _ and event == :started(running)
   }
 
+  // The runner gets the step's own file, which has just been read and has the planned checksum.
+  claim before Runner.run(_, _, _, script) {
+    identical(script, path_of(script_folder, step)) and any io.read(path, _) returned text {
+      identical(path, script) and folder.checksum_of(text) == step.source().checksum
+    }
+  }
+
+  claim before Runner.run(_, environment, _, _) { environment == old log.environment }
+
   claim before Journal.record(_, event) {
     event == :started(step) or last Runner.run returned ending and ending == event
   }
@@ -66,9 +77,8 @@ fn run_step(edit log: Journal, step: Step, script_folder: Path, program: Runner)
   claim if succeeds { Journal.record never failed }
 
   // Earlier steps may have taken hours, and the journal has to describe the text that runs.
-  source = step.source()
-  script: Path = "{script_folder}/{source.file}"
-  if folder.checksum_of(io.read(script)) != source.checksum { fail Halt.changed(step) }
+  script = path_of(script_folder, step)
+  if folder.checksum_of(io.read(script)) != step.source().checksum { fail Halt.changed(step) }
 
   // This comes before the record, so that a closed pipe stops the run between two scripts.
   io.write_stdout("{printf.replace_control_chars(step.text())}\n")
@@ -79,3 +89,5 @@ fn run_step(edit log: Journal, step: Step, script_folder: Path, program: Runner)
   if ending is :failed(reason) { fail Halt.script_failed(step, reason) }
   if ending is :not_started(reason) { fail Halt.not_started(step, reason) }
 }
+
+fn path_of(script_folder: Path, step: Step) -> Path { "{script_folder}/{step.source().file}" }

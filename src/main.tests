@@ -129,6 +129,36 @@ test "a runner that can't start leaves the script pending" {
   })
 }
 
+test "a runner that isn't a program, or may not be run, leaves the script pending too" {
+  with_staging(["1_a.sql"], () => {
+    is_denied = each(false, true)
+    Exec.spawn.answer_next(if is_denied { :failed(:denied) } else { :not_runnable })
+    reason = if is_denied { "the runner may not be run" } else { "the runner isn't a program" }
+    expect apply().stderr == "runonce: 1_a.sql didn't start: {reason}\n"
+    expect run_command("history staging").stdout.ends_with("  didn't start: {reason}\n")
+    expect apply() == prints(["apply 1_a.sql"])
+  })
+}
+
+test "a runner that may have started leaves the script half-finished" {
+  with_staging(["1_a.sql"], () => {
+    Exec.spawn.answer_next(:failed(each(:busy, :canceled, :other)))
+    expect apply().exit_code == 3
+    expect apply() == blocked("1_a.sql is half-finished")
+  })
+}
+
+test "the runner is told the environment and the action" {
+  with_staging(["1_a", "1_a.undo", "views.repeat"], () => {
+    _ = apply()
+    _ = undo()
+    for at, action in ["apply", "repeat", "undo"] {
+      expect Exec.start_settings[at].env.map(variable => "{variable.name}={variable.value}")
+        == ["RUNONCE_ENVIRONMENT=staging", "RUNONCE_ACTION={action}"]
+    }
+  })
+}
+
 test "a script that changes after the plan was made isn't run" {
   with_staging(["1_a.sql", "2_b.sql"], () => {
     Exec.register("slow", Script { steps: [:sleep(10s)] })

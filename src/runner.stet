@@ -16,6 +16,22 @@ pub fn Runner.run(self, environment: Str, step: Step, script: Path) -> Event {
       or any exec.run(_, _, _, _, _, _) failed error { error.result.status == :exited(0) }
   }
 
+  // "Didn't start" lets the script run again unasked, so it's only for a runner that never ran.
+  claim if result is :not_started(_) {
+    exec.run never returned _ and any exec.run(_, _, _, _, _, _) failed error {
+      error.result.status is :not_runnable | :failed(:missing | :denied)
+    }
+  }
+
+  // The user's program is started once, with their arguments and then this script.
+  claim exec.run.calls.size <= 1
+  claim before exec.run(command, _, _, _, _, _) {
+    any exec.path_argument(path) returned word {
+      identical(path, script)
+        and identical(command, exec.any_program(@program, @arguments + [word]))
+    }
+  }
+
   // The runner shares the terminal, so that it can ask for a password.
   options = exec.Start {
     input: :inherit,
