@@ -38,7 +38,13 @@ const suffix = ".journal"
 
 fn path_of(journals: Path, environment: Environment) -> Path { "{journals}/{environment}{suffix}" }
 
-fn line_for(event: Event) -> Text { "{json.encode(Entry { at: Clock.now(), event })}\n" }
+fn line_for(event: Event) -> Text {
+  claim any json.encode<Entry>(entry) returned text {
+    entry.event == event and result == "{text}\n"
+  }
+
+  "{json.encode(Entry { at: Clock.now(), event })}\n"
+}
 
 // Nothing else creates a journal. If `apply` did, a mistyped name or the wrong working folder would
 // run every script again.
@@ -107,6 +113,12 @@ pub fn Journal.record(edit self, event: Event) {
 
   claim before io.Appender.add(_, _) {
     last History.record(_, checked) returned _ and checked == event
+  }
+
+  // It adds just one line, and that's this event's.
+  claim io.Appender.add.calls.size <= 1
+  claim before io.Appender.add(_, added) {
+    any line_for(written) returned line { written == event and added == line.bytes }
   }
 
   @past.record(event) catch _ { panic("a command only records what its history allows") }

@@ -1,3 +1,9 @@
+import system { FakeDisk }
+import ./folder { Change, Source }
+import ./names { Number }
+
+with Fs, Disk, FileInfo, FileControl = FakeDisk.new()
+
 const created = `{"at":"2027-01-06T00:00:00Z","event":"created"}`
 
 const started = `{"at":"2027-01-06T00:00:01Z","event":{"started":{"apply":`
@@ -38,4 +44,73 @@ test "a changed byte is read or refused, and never panics" (position: u16, byte:
   var text = concat([created, "\n", started, "\n", finished, "\n"])
   text[Int(position) % text.size] = byte
   _ = parse("a", text) catch e { expect e is :damaged(_, _, _) }
+}
+
+test "any event is one line, which reads back, and is torn if it's cut short" (
+  event: Event,
+  at: u16,
+) {
+  (line, rest) = line_for(event).cut('\n')
+  expect rest == "" and not line.has(0)
+  expect json.decode_saved<Entry>(line).event == event
+
+  short = line.bytes[..Int(at) % line.size]
+  expect parse("a", concat([created, "\n", short])).entries.size == 1
+}
+
+// One history that has every kind of event and of step, whatever the names and the numbers are.
+fn every_kind(file: Text, reason: Text, low: Number) -> List<Event> {
+  one = Change { source: Source { file, checksum: "one" }, numbers: [low] }
+  two = Change { source: Source { file, checksum: "two" }, numbers: [low + 1] }
+  both = Change { source: Source { file, checksum: "both" }, numbers: [low + 2, low + 4] }
+  moved = Change { ..one, numbers: [low + 3] }
+  [
+    :started(:apply(one)),
+    :finished,
+    :started(:apply(two)),
+    :failed(reason),
+    :marked_done,
+    :started(:apply(both)),
+    :not_started(reason),
+    :started(:apply(both)),
+    :finished,
+    :started(:undo(both.span(), both.source)),
+    :marked_not_done,
+    :told_apart(one, moved),
+    :renumbered(one, moved),
+    :swapped(moved, Change { ..two, source: one.source }),
+    :edit_accepted(both.span(), two.source),
+    :removal_accepted(both.span()),
+    :withdrawn(two.span()),
+    :started(:repeat(one.source)),
+    :finished,
+  ]
+}
+
+// This leaves room for the numbers above it, up to the largest that a script can have.
+type Low = Number where it <= Int.max_value() - 4
+
+test "each kind of event is read back from the disk" (file: Text, reason: Text, low: Low) {
+  events = every_kind(file, reason, low)
+  var past = History.new()
+  create("journals", "a")
+  for at, event in events {
+    record_one(event)
+    past.record(event)
+    contents = load("journals", "a", wait: 0s).contents
+    expect contents.entries.map(entry => entry.event) == [Event.created] + events[..at + 1]
+    expect contents.past == past
+  }
+}
+
+fn record_one(event: Event) {
+  var log = open("journals", "a")
+  log.record(event)
+}
+
+test "awkward names and the largest numbers are read back" {
+  text = each("a\nb", "\u{0}", `"\`, "\r", "\u{feff}é😀")
+  events = every_kind(text, text, each(9_007_199_254_740_993, Int.max_value() - 4))
+  lines = ([Event.created] + events).map(event => line_for(event))
+  expect parse("a", lines.join("")).entries[1..].map(entry => entry.event) == events
 }
