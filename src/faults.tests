@@ -96,6 +96,59 @@ test "runs at the same time take turns" {
   })
 }
 
+fn consolidate() {
+  write_file("scripts/1-2_all", "-- runonce replaces: 1 2")
+  write_file("scripts/1-2_all.undo", "")
+}
+
+const by_originals: List<Text> = ["1_a", "2_b", "views.repeat"]
+const by_consolidated: List<Text> = ["1-2_all", "views.repeat"]
+
+test "whatever fails, a consolidated script runs once, and only where no original did" {
+  with_staging(() => {
+    has_original = each(false, true)
+    if has_original { expect run_command("{apply} --to 1").exit_code == 0 }
+    consolidate()
+    _ = simulate(() => run_command(apply))
+    resolve_any_blocker()
+    expect run_command(apply).exit_code == 0
+    expect Database.done == if has_original { by_originals } else { by_consolidated }
+  })
+}
+
+test "a consolidated script that arrives after a crash doesn't run on top of an original" {
+  with_staging(() => {
+    _ = simulate(() => run_command(apply))
+    consolidate()
+    resolve_any_blocker()
+    has_original = Database.done.has("1_a")
+    expect run_command(apply).exit_code == 0
+    expect Database.done == if has_original { by_originals } else { by_consolidated }
+  })
+}
+
+test "whatever fails, a consolidated script is undone once, and its originals aren't" {
+  with_staging(() => {
+    consolidate()
+    expect run_command(apply).exit_code == 0
+    _ = simulate(() => run_command("undo staging --run db"))
+    resolve_any_blocker()
+    while run_command("undo staging --run db").exit_code == 0 {}
+    expect run_command("{apply} --to 1").exit_code == 0
+    expect Database.done == by_consolidated + ["1-2_all.undo", "1_a"]
+  })
+}
+
+test "a run that wants an original and one that wants the consolidated script take turns" {
+  with_staging(() => {
+    consolidate()
+    commands = [apply, "{apply} --to 1", apply]
+    results = simulate(only: [], () => tasks.map_index(3, at => run_command(commands[at])))
+    expect results.all(result => result.exit_code == 0)
+    expect Database.done == by_originals or Database.done == by_consolidated
+  })
+}
+
 test "init and resolve happen completely or not at all" {
   with_staging(() => {
     expect run_command(apply).exit_code == 0
