@@ -1,5 +1,6 @@
-// Compares the plans with a slow, plain model of the rules, while a team edits its folder and
-// changes an environment at random. The model calls none of the program's code.
+// Compares the plans and the table with a slow, plain model of the rules, while a team edits its
+// folder and changes an environment at random. The model calls none of the program's code.
+import ./comparison { Column }
 import ./fixtures { folder_of }
 import ./history { History, Step }
 import ./plan { Scope }
@@ -38,6 +39,7 @@ fn Run.file(self) -> Text {
 
 data Ran {
   script: Script,
+  file: Text,  // Halfway through a swap, this is still the name that it ran under.
   revision: Int,
   is_excused: Bool = false,
   is_unconfirmed: Bool = false,
@@ -78,8 +80,10 @@ fn Model.has_drifted(self, ran: Ran) -> Bool {
 
 fn Model.first_drifted(self) -> Int? { @stack.find_where(ran => @has_drifted(ran)) }
 
-// Returns the lowest renumbered script, and the place in the stack of the one that it's taken for.
-fn Model.first_renumbered(self) -> (Script, Int)? {
+// Returns each renumbered script, lowest first, with the place in the stack of the one that it's
+// taken for.
+fn Model.renumbered(self) -> List<(Script, Int)> {
+  var pairs = List<(Script, Int)>()
   singles = Script.all.filter(script => script.makes.size == 1)
   for script in singles {
     revision = @present.get(script) else continue
@@ -89,15 +93,19 @@ fn Model.first_renumbered(self) -> (Script, Int)? {
         else continue
       ran = @stack[at]
       has_left = @has_drifted(ran) or (ran.is_excused and not @present.has(earlier))
-      if has_left and not ran.differs_from.has((script, revision)) { return (script, at) }
+      is_taken = pairs.any(pair => pair.1 == at) or @stuck == :undo(earlier)
+      if has_left and not is_taken and not ran.differs_from.has((script, revision)) {
+        pairs.push((script, at))
+        break
+      }
     }
   }
 
-  none
+  pairs
 }
 
 fn Model.is_blocked(self) -> Bool {
-  @stuck is not none or @first_renumbered() is not none or @first_drifted() is not none
+  @stuck is not none or not @renumbered().is_empty() or @first_drifted() is not none
 }
 
 // Returns none for a refusal.
@@ -132,7 +140,7 @@ fn Model.undo(self, count: Int) -> List<Run>? {
 
 fn Model.finish(edit self, run: Run) {
   match run {
-    :change(script, revision) => @stack.push(Ran { script, revision })
+    :change(script, revision) => @stack.push(Ran { script, file: script.file, revision })
     :undo(_) => @remove(@stack.size - 1)
     :views(revision) => @views_ran = revision
   }
@@ -162,10 +170,12 @@ fn Model.resolve(edit self, is_done: Bool) -> Text? {
     return run.file()
   }
 
-  if @first_renumbered() is some((renumbered, place)) {
+  if @renumbered().first() is some((renumbered, place)) {
     edit ran = @stack[place]
     if is_done {
       ran.script = renumbered
+      ran.file = renumbered.file
+      ran.is_unconfirmed = false
       ran.is_excused = false
     } else {
       ran.differs_from.push((renumbered, ran.revision))
@@ -176,6 +186,7 @@ fn Model.resolve(edit self, is_done: Bool) -> Text? {
 
   var at = try @first_drifted()
   script = @stack[at].script
+  file: Text = if @present.has(script) { script.file } else { @stack[at].file }
   if not is_done {
     @remove(at)
   } else if @present.get(script) is some(revision) {
@@ -185,12 +196,104 @@ fn Model.resolve(edit self, is_done: Bool) -> Text? {
       at = partner
     }
 
-    @stack[at] = Ran { ..@stack[at], script, revision, is_excused: false, is_unconfirmed: false }
+    @stack[at] = Ran {
+      ..@stack[at],
+      script,
+      file,
+      revision,
+      is_excused: false,
+      is_unconfirmed: false,
+    }
   } else {
     @stack[at].is_excused = true
   }
 
-  script.file
+  file
+}
+
+// The scripts that a full run would take if nothing stopped it.
+fn Model.remaining(self) -> List<Script> {
+  var chosen = List<Script>(), made = @made()
+  for script in Script.all {
+    if @present.has(script) and script.makes.all(number => not made.has(number)) {
+      chosen.push(script)
+      made.extend(script.makes)
+    }
+  }
+
+  chosen
+}
+
+fn Model.is_stranded(self, script: Script) -> Bool {
+  reachable = @made() + @remaining().flat_map(other => copy other.makes)
+  script.makes.any(
+    number => not reachable.has(number)
+      and Script.all.first_where(maker => @present.has(maker) and maker.makes.has(number)) == script
+  )
+}
+
+fn Model.is_stuck_on(self, script: Script) -> Bool {
+  @stuck is some(:change(stuck, _) | :undo(stuck)) and stuck == script
+}
+
+fn Model.cell(self, script: Script) -> Str {
+  if @is_stuck_on(script) { return "half-finished" }
+  if @renumbered().any(pair => pair.0 == script) { return "renumbered" }
+  if @stack.first_where(ran => ran.script == script) is some(ran) {
+    if @present.has(script) {
+      return if @has_drifted(ran) { "edited" } else { "applied" }
+    }
+
+    if @has_drifted(ran) { return "missing" }
+    return if ran.is_excused { "removed" } else { "applied" }
+  }
+
+  made = @made()
+  if @remaining().has(script) {
+    return if made.any(number => number > script.makes[0]) { "late" } else { "pending" }
+  }
+
+  if @is_stranded(script) { return "stranded" }
+  if script.makes.all(number => made.has(number)) { return "covered" }
+  if script.makes.any(number => made.has(number)) { "partial" } else { "-" }
+}
+
+fn Model.views_cell(self) -> Str {
+  if @stuck is some(:views(_)) { return "half-finished" }
+  if @views_ran is none { "pending" } else if @views_ran == @views { "applied" } else { "changed" }
+}
+
+// The state is what a full `apply` would do: refuse, run something or run nothing.
+fn Model.state(self) -> Str {
+  runs = @apply(5, allows_late: true) else return "blocked"
+  if runs.is_empty() { "up to date" } else { "behind" }
+}
+
+// The lines of the table, with one space between words.
+fn Model.table_lines(self) -> List<Text> {
+  var lines: List<Text> = ["script staging"]
+  for script in [Script.one, :two, :small, :three, :four, :large, :five] {
+    if @present.has(script) or (@is_stuck_on(script) and @stuck is not some(:undo(_))) {
+      lines.push("{script.file} {@cell(script)}")
+    } else if @stack.first_where(ran => ran.script == script) is some(ran) {
+      lines.push("{ran.file} {@cell(script)}")
+    }
+  }
+
+  wanted = Set.of(@present.keys().flat_map(script => copy script.makes))
+  made = @made().count(number => wanted.has(number))
+  lines + [
+    "views.repeat {@views_cell()}",
+    "",
+    "changes made {made} of {wanted.size}",
+    "state {@state()}",
+  ]
+}
+
+fn compare_tables(model: Model, past: History) {
+  scripts = folder_of(model.entries().map(entry => entry[..]))
+  text = comparison.render(scripts, [Column { environment: "staging", past, is_in_use: false }])
+  expect text.lines().map(line => line.words().list().join(" ")) == model.table_lines()
 }
 
 fn run_both(
@@ -248,9 +351,23 @@ fn act(edit model: Model, edit past: History, action: Action) {
   expect past.numbers.map(number => Int(number)).sorted() == made.sorted()
 }
 
-test "plans match the model" (first: List<Script>, actions: List<Action>) {
+test "plans and the table match the model" (first: List<Script>, actions: List<Action>) {
   var model = Model { present: Map.of(first, script => (script, 0)) }, past = History.new()
-  for action in actions { act(edit model, edit past, action) }
+  for action in actions {
+    act(edit model, edit past, action)
+    compare_tables(model, past)
+  }
+}
+
+// Random actions seldom get far into a swap or a renumbering, so this starts in the middle of one.
+test "so do they once applied scripts have traded their texts" (actions: List<Action>) {
+  var model = Model { present: Map.of_pairs([(:one, 0), (:two, 1), (:three, 0)]) }
+  var past = History.new()
+  start: List<Action> = [:apply(5, true, none), :revise(:one), :revise(:two), :resolve(true)]
+  for action in start + actions {
+    act(edit model, edit past, action)
+    compare_tables(model, past)
+  }
 }
 
 test "every folder meets every environment as the model says" {
@@ -259,6 +376,7 @@ test "every folder meets every environment as the model says" {
       var model = Model { present: scripts_in(earlier) }, past = History.new()
       act(edit model, edit past, :apply(5, true, none))
       model.present = scripts_in(later)
+      compare_tables(model, past)
       act(edit model, edit past, :apply(5, true, none))
       act(edit model, edit past, :undo(2, none))
     }
