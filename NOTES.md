@@ -45,7 +45,8 @@
   there. Undo scripts, and files that a script includes, aren't watched for edits.
 - A consolidated script takes the place of its first original. A change inside its range that it
   doesn't list runs after it.
-- Accepting an edit of a consolidated script doesn't change which originals count as applied.
+- Accepting an edit of a consolidated script doesn't change which originals count as applied. If
+  it adds one that isn't in the folder, the script shows as `stranded` until that's put back.
 - An applied script may be missing if a consolidated script in the folder lists all of its changes.
 - A half-finished script is resolved before any other. If it was also edited and is resolved as
   done, the edit then has to be resolved too.

@@ -84,10 +84,6 @@ fn cells_of(scripts: Folder, column: Column) -> Map<Row, Cell> {
     cells[:once(change.span())] = if plan.is_late(change, highest) { :late } else { :pending }
   }
 
-  for number in plan.lacking(scripts, past, pending) {
-    cells[:once(scripts.outermost[number])] = :stranded
-  }
-
   for applied in past.applied {
     cells[:once(applied.change.span())] = match plan.drift(scripts, applied) {
       some(:edited(_)) => :edited
@@ -95,6 +91,13 @@ fn cells_of(scripts: Folder, column: Column) -> Map<Row, Cell> {
       none if plan.is_removed(scripts, applied) => :removed
       none => :applied
     }
+  }
+
+  // Even an applied script is stranded if an edit has added an original that can't run. But that
+  // edit has to be resolved first.
+  for number in plan.lacking(scripts, past, pending) {
+    row: Row = :once(scripts.outermost[number])
+    if cells[row] is not :edited { cells[row] = :stranded }
   }
 
   for (_, now) in plan.renumbered(scripts, past) { cells[:once(now.span())] = :renumbered }

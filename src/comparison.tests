@@ -1,4 +1,5 @@
 import ./fixtures { apply_step, folder_of, history_after }
+import ./resolution
 
 fn column(environment: Str, past: History) -> Column {
   Column { environment, past, is_in_use: false }
@@ -54,4 +55,65 @@ test "the table shows what blocks each environment, even if it's not in the fold
     state         blocked   blocked  blocked  blocked        up to date
 
     """
+}
+
+test "a half-finished undo or repeat script shows in its own row" {
+  entries: [Str] = ["1_a", "1_a.undo", "views.repeat"]
+  scripts = folder_of(entries)
+  var past = history_after(entries)
+  (step, row): (Step, Str) = each(
+    (plan.backward(scripts, past, 1)[0], "1_a "),
+    (:repeat(scripts.repeats[0]), "views.repeat "),
+  )
+
+  past.record(:started(step))
+  expect render(scripts, [column("a", past)])
+      .lines()
+      .filter(line => line.ends_with("half-finished"))
+      .map(line => line.starts_with(row))
+    == [true]
+}
+
+test "an applied script that now lists an original which can't run is stranded" {
+  var past = history_after(["1-3_all=runonce replaces: 1 3"])
+  scripts = folder_of(["1-3_all=runonce replaces: 1 2 3"])
+  expect render(scripts, [column("a", past)]).contains("1-3_all       edited\n")
+
+  past.record(resolution.event_for(scripts, past, "1-3_all", :done))
+  expect plan.forward(scripts, past, plan.Scope {}) fails plan.Refusal.stranded("1-3_all", [2])
+  expect render(scripts, [column("a", past)]) == """
+    script        a
+    1-3_all       stranded
+
+    changes made  2 of 3
+    state         blocked
+
+    """
+}
+
+// Any folder of changes 1 to 3, whose consolidated script may or may not list change 2.
+fn each_folder() -> Folder {
+  entries: [Str] = [
+    each("", "1-3_all=runonce replaces: 1 3", "1-3_all=runonce replaces: 1 2 3"),
+    each("", "1_a=a"),
+    each("", "2_b=b"),
+    each("", "3_c=c"),
+  ]
+
+  folder_of(entries.filter(entry => not entry.is_empty()))
+}
+
+test "the state is what a full apply would do, even after the list of originals has changed" {
+  var past = History.new()
+  scope = plan.Scope { allows_late: true }
+  fixtures.run_all(edit past, plan.forward(each_folder(), past, scope))
+  scripts = each_folder()
+  loop {
+    steps: List<Step>? = plan.forward(scripts, past, scope) catch _ { none }
+    state = if steps is none { "blocked" } else if steps == [] { "up to date" } else { "behind" }
+    expect render(scripts, [column("a", past)]).ends_with("  {state}\n")
+
+    file = plan.blockers(scripts, past).first()?.file() else break
+    past.record(resolution.event_for(scripts, past, file, :done))
+  }
 }
