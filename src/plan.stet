@@ -187,6 +187,8 @@ pub fn pending_changes(scripts: Folder, past: History, last: Number) -> List<Cha
     any _, each in scripts.changes { each == change }
   }
 
+  claim every change in result { change.span().last <= last }
+
   claim every change in result {
     every number in change.numbers { not past.numbers.has(number) }
   }
@@ -278,6 +280,41 @@ pub fn forward(scripts: Folder, past: History, scope: Scope) -> List<Step> {
     every step in result {
       if step is :apply(change) and not change.span().is_consolidated() {
         every applied in past.applied { is_another_change(scripts, applied, change) }
+      }
+    }
+  }
+
+  // It only has the folder's changes up to the last one asked for, and repeat scripts that are due.
+  claim if succeeds {
+    every step in result {
+      match step {
+        :apply(change) =>
+          scripts.changes.get(change.span()) == change and change.span().last <= scope.last
+        :repeat(source) =>
+          scripts.repeats.has(source) and past.repeated.get(source.file) != source.checksum
+        :undo(_, _) => false
+      }
+    }
+  }
+
+  // A late arrival has to be allowed.
+  claim if succeeds and not scope.allows_late {
+    every step in result {
+      if step is :apply(change) {
+        every number in past.numbers { number <= change.span().first }
+      }
+    }
+  }
+
+  // No repeat script runs before a change, whether that's in this plan or left for later.
+  claim if succeeds {
+    every at, step in result {
+      if step is :repeat(_) {
+        every _, change in scripts.changes {
+          every number in change.numbers {
+            past.numbers.has(number) or is_planned(number, result[..at])
+          }
+        }
       }
     }
   }
