@@ -104,6 +104,21 @@ pub fn resolve(
   file: Str,
   verdict: Verdict,
 ) {
+  // It records the one event for this answer, and runs nothing.
+  claim before journal.Journal.record(log, event) {
+    any resolution.event_for(folder, past, named, given) returned answer {
+      answer == event
+        and named == file
+        and given == verdict
+        and is_read_from(folder, script_folder)
+        and identical(past, log.past)
+    }
+  }
+
+  claim journal.Journal.record.calls.size <= 1
+  claim if succeeds { journal.Journal.record returned _ }
+  claim never uses programs
+
   var log = journal.open(journals, environment)
   folder = scripts.load(script_folder)
   log.record(resolution.event_for(folder, log.past, file, verdict))

@@ -17,6 +17,9 @@ claim never uses Runner.run except [execute.run_step]
 claim never uses execute.run_step except [execute.run_all]
 claim never uses execute.run_all except [commands.apply, commands.undo]
 
+// Nor does any other code add an event to a journal.
+claim never uses journal.Journal.record except [execute.run_step, commands.resolve]
+
 // Applies a folder's change scripts once in each environment.
 data Options {
   scripts: cli.File?,   // the folder of scripts (default: scripts)

@@ -26,6 +26,27 @@ pub fn Blocker.message(self) -> Text {
   }
 }
 
+pub spec fn Blocker.is_true_of(self, scripts: Folder, past: History) -> Bool {
+  match self {
+    :half_finished(step) => past.unfinished == step
+    :renumbered(was, now) => is_renumbering(scripts, past, was, now)
+    :edited(now) => scripts.changes.get(now.span()) == now and any applied in past.applied {
+      applied.change.span() == now.span()
+        and (applied.change.source.checksum != now.source.checksum or applied.is_unconfirmed)
+    }
+    :missing(was) => not scripts.changes.has(was.span())
+      and any applied in past.applied { applied.change == was and not applied.may_be_missing }
+  }
+}
+
+// The folder has the text of an applied script under a number that isn't in effect.
+spec fn is_renumbering(scripts: Folder, past: History, was: Change, now: Change) -> Bool {
+  scripts.changes.get(now.span()) == now
+    and was.source.checksum == now.source.checksum
+    and every number in now.numbers { not past.numbers.has(number) }
+    and any applied in past.applied { applied.change == was }
+}
+
 const how_to_resolve: Text =
   "check the environment, and then run: runonce resolve ENVIRONMENT FILE --as done|not-done"
 
@@ -54,6 +75,7 @@ pub fn Refusal.lines(self) -> List<Text> {
 // These are in the order that they have to be resolved, by kind.
 pub fn blockers(scripts: Folder, past: History) -> List<Blocker> {
   claim if is_untouched(scripts, past) { result.is_empty() }
+  claim every blocker in result { blocker.is_true_of(scripts, past) }
 
   var found = List<Blocker>()
   if past.unfinished is some(step) { found.push(:half_finished(step)) }
@@ -86,12 +108,15 @@ pub fn is_removed(scripts: Folder, applied: Applied) -> Bool {
 pub fn renumbered(scripts: Folder, past: History) -> List<(Change, Change)> {
   claim if result.is_empty() and past.unfinished is none { are_all_told_apart(scripts, past) }
   claim if is_untouched(scripts, past) { result.is_empty() }
+  claim every (was, now) in result { is_renumbering(scripts, past, was, now) }
 
   var unpaired = displaced_by_checksum(scripts, past), pairs = List<(Change, Change)>()
   spec at_first = unpaired
   for _, now in scripts.changes {
     invariant if pairs.is_empty() { identical(unpaired, at_first) }
     invariant if at_first.is_empty() { pairs.is_empty() }
+    invariant are_applied_by_checksum(unpaired, past)
+    invariant every (was, paired) in pairs { is_renumbering(scripts, past, was, paired) }
 
     if now.span().is_consolidated() or past.has_any(now.numbers) { continue }
     edit same_text = unpaired.get(now.source.checksum) else continue
@@ -130,6 +155,7 @@ fn displaced_by_checksum(scripts: Folder, past: History) -> Map<Text, List<Appli
   }
 
   claim if is_untouched(scripts, past) { result.is_empty() }
+  claim are_applied_by_checksum(result, past)
 
   past.applied
     .filter(applied => is_displaced(scripts, applied))
@@ -138,6 +164,14 @@ fn displaced_by_checksum(scripts: Folder, past: History) -> Map<Text, List<Appli
     )
     .sorted_by(applied => -applied.change.span().first)
     .group_by(applied => copy applied.change.source.checksum)
+}
+
+spec fn are_applied_by_checksum(groups: Map<Text, List<Applied>>, past: History) -> Bool {
+  every checksum, same_text in groups {
+    every applied in same_text {
+      past.applied.has(applied) and applied.change.source.checksum == checksum
+    }
+  }
 }
 
 // No script is half-finished, edited or missing, and no swap is half resolved.

@@ -20,6 +20,11 @@ pub fn Unresolvable.message(self) -> Text {
 }
 
 pub fn event_for(scripts: Folder, past: History, file: Str, verdict: Verdict) -> Event {
+  // The event is the answer that was given, about the file that was named, and that file blocks.
+  claim if succeeds {
+    is_answer(result, verdict) and is_about(result, file, scripts, past)
+  }
+
   found = plan.blockers(scripts, past)
   blocker = found.first_where(each => each.file() == file) else fail Unresolvable.not_blocking(file)
 
@@ -47,12 +52,41 @@ pub fn event_for(scripts: Folder, past: History, file: Str, verdict: Verdict) ->
   }
 }
 
+spec fn is_answer(event: Event, verdict: Verdict) -> Bool {
+  match verdict {
+    :done => event is :marked_done
+      | :renumbered(_, _)
+      | :swapped(_, _)
+      | :edit_accepted(_, _)
+      | :removal_accepted(_)
+    :not_done => event is :marked_not_done | :told_apart(_, _) | :withdrawn(_)
+  }
+}
+
+spec fn is_about(event: Event, file: Str, scripts: Folder, past: History) -> Bool {
+  any blocker in plan.blockers(scripts, past) {
+    blocker.file() == file and match (event, blocker) {
+      (:marked_done | :marked_not_done, :half_finished(_)) => true
+      (:renumbered(was, now) | :told_apart(was, now), _) => blocker == :renumbered(was, now)
+      (:swapped(was, now), :edited(change)) =>
+        now == change and was.source.checksum == now.source.checksum
+      (:edit_accepted(span, source), :edited(change)) =>
+        span == change.span() and source == change.source
+      (:removal_accepted(span), :missing(change)) => span == change.span()
+      (:withdrawn(span), :edited(change) | :missing(change)) => span == change.span()
+      else => false
+    }
+  }
+}
+
 // An applied script, and the other text that its number now has.
 data Edit { was: Change, now: Change }
 
 // Scripts that swapped numbers, two or more in a ring, only look edited. If `now` is one of them,
 // this returns it as it was applied, so that it can keep its place in the order of undoing.
 fn swapped_from(scripts: Folder, past: History, now: Change) -> Change? {
+  claim if result is some(was) { was.source.checksum == now.source.checksum }
+
   edits = past.applied.filter_map(applied => {
     found = try scripts.changes.get(applied.change.span())
     if found.source.checksum == applied.change.source.checksum { return none }
