@@ -22,6 +22,12 @@ pub spec fn are_apart(one: Change, other: Change) -> Bool {
   every number in one.numbers { not other.numbers.has(number) }
 }
 
+pub spec fn are_in_order(changes: [Change]) -> Bool {
+  every later in 0..changes.size {
+    every earlier in 0..later { changes[earlier].span().first <= changes[later].span().first }
+  }
+}
+
 // `changes` and `repeats` are in the order that they run.
 pub type Folder {
   pub readonly changes: Map<Span, Change>,
@@ -34,6 +40,7 @@ pub type Folder {
   }
 
   claim every span, change in @changes { change.span() == span }
+  claim are_in_order(@changes.values())
   claim every number, span in @outermost {
     @changes.get(span) is some(change) and change.numbers.has(number)
   }
@@ -169,9 +176,15 @@ fn in_running_order(take changes: List<Change>) -> Map<Span, Change> {
     every span, change in result { change.span() == span }
   }
 
+  claim if succeeds { are_in_order(result.values()) }
+
   changes.sort_by(change => (change.span().first, -change.numbers.size))
+  spec sorted = changes
+  prove are_in_order(sorted)
   var by_span = Map<Span, Change>()
-  for change in take changes {
+  for at, change in take changes {
+    invariant by_span.values() == sorted[..at]
+
     span = change.span()
     if by_span.get(span) is some(other) {
       fail Invalid.same_number(other.source.file, change.source.file)

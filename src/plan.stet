@@ -1,5 +1,5 @@
 // Compares the folder with an environment's history, and decides what to run.
-import ./folder { Change, Folder, Source, are_apart }
+import ./folder { Change, Folder, Source, are_apart, are_in_order }
 import ./history { Applied, History, Step }
 import ./names { Number }
 
@@ -222,6 +222,7 @@ pub fn pending_changes(scripts: Folder, past: History, last: Number) -> List<Cha
   }
 
   claim every change in result { change.span().last <= last }
+  claim are_in_order(result)
 
   claim every change in result {
     every number in change.numbers { not past.numbers.has(number) }
@@ -327,6 +328,17 @@ pub fn forward(scripts: Folder, past: History, scope: Scope) -> List<Step> {
         :repeat(source) =>
           scripts.repeats.has(source) and past.repeated.get(source.file) != source.checksum
         :undo(_, _) => false
+      }
+    }
+  }
+
+  // The changes are in the order of their numbers.
+  claim if succeeds {
+    every later in 0..result.size {
+      every earlier in 0..later {
+        if result[earlier] is :apply(one) and result[later] is :apply(other) {
+          one.span().first < other.span().first
+        }
       }
     }
   }
