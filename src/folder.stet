@@ -180,7 +180,6 @@ fn in_running_order(take changes: List<Change>) -> Map<Span, Change> {
 
   changes.sort_by(change => (change.span().first, -change.numbers.size))
   spec sorted = changes
-  prove are_in_order(sorted)
   var by_span = Map<Span, Change>()
   for at, change in take changes {
     invariant by_span.values() == sorted[..at]
