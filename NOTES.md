@@ -53,7 +53,10 @@
 - Repeat scripts wait while `--to` leaves a change pending. They also run again after an edited or
   missing script is resolved as not done.
 - An undo doesn't begin unless each of its scripts has an undo script.
-- A runner that can't be found or started leaves its script pending, and not half-finished.
+- A runner that can't be found or started leaves its script pending, and not half-finished. A
+  repeat script is then due even if its old text is put back.
+- A script that's deleted halfway through a swap is missing under the name that it ran under. As
+  with any edited script, it no longer blocks if a consolidated script lists its number.
 - Commands that change an environment take turns, and `plan` and `plan-undo` wait for them. `status`
   and `history` don't wait. Only runs that share the journal's file can take turns.
 - SIGINT, SIGTERM and SIGHUP wait for the runner, and then stop before the next script, with exit

@@ -99,24 +99,61 @@ you accepted, and `-` is one that the environment doesn't need.
 
 ## What's proved and what's tested
 
-Proved, for any folder and journal once they've been read:
-- No change is in effect twice. A script is never planned or started where any of its changes has
-  been made, so a consolidated script never runs on top of some of its originals.
-- A plan leaves out no change that was asked for, and a full plan has every repeat script whose
-  checksum isn't the recorded one.
-- There's no plan while a script is half-finished, or an applied one has another checksum.
-- No single change script is planned with the text of an applied one, unless that one is still in
-  place, was replaced by a consolidated script, or is recorded as a different change.
-- An undo's plan is the exact reverse of the order in which scripts finished, and an undo script
-  starts only for the latest. Recording a new number leaves each text in its place in that order.
+The proofs are for any folder and journal, once they've been read. Reading them is only tested: the
+files' names and checksums, lists of originals, and a journal's lines. So is the command line.
+
+**Plans**
+- A script is never planned where any of its changes has been made, so a consolidated script is
+  never planned on top of some of its originals.
+- A plan has every change that was asked for and is lacking, in order of number. It has none past
+  `--to`, and no late arrival unless that's allowed.
+- A full plan has exactly the repeat scripts whose checksum isn't the recorded one. No plan has one
+  before a change that's lacking.
+- An undo's plan is the exact reverse of the order in which scripts finished.
+- There's no plan to apply or to undo while a script is half-finished, or an applied one has another
+  checksum or is halfway through a swap. Nor is there while one is missing, unless that was accepted
+  or a consolidated script lists all of its changes.
+- Nor is there while a single script that hasn't run has the text of an applied one, unless that one
+  is still in place, was replaced by a consolidated script, or is recorded as a different change.
+- Nothing blocks if no script is half-finished or halfway through a swap, and each applied one is in
+  its place with its text.
+
+Only tested: that nothing else is refused; preferring a consolidated script; the order of repeat
+scripts; and the table.
+
+**Runs**
+- `apply` and `undo` carry out the plan that they made, from the journal that they have open. Its
+  scripts run in order, each once, and none after one that failed. They succeed only if all did.
+- The runner gets your arguments and then the path of the planned file, which has been read in that
+  step and had the planned checksum.
 - A script starts only after its start has been added to the journal and synced. A run records it
-  as finished only if the runner exited with 0.
+  as finished only if the runner exited with 0, and as not started only if the system said that the
+  runner is missing, isn't a program or may not be run.
+- No other code starts a program, and only a run or `resolve` records an event.
 
-Only tested: that it refuses nothing else and carries out the whole plan; the order of a plan, and
-preferring a consolidated script; late and missing scripts; finding what was replaced or recorded as
-different; pairing renumbered scripts, and noticing swaps; which checksum is recorded for a repeat
-script; `resolve`; the table; reading names and lists of originals; and what a journal's lines say
-and how they're read back. The tests include a plain model of the rules, random renumberings,
-simulated kills, power cuts, disk faults and races, and the built program on 20,000 changes.
+Only tested: what survives a kill, a power cut or a failing disk; that runs take turns; signals; and
+the runner's variables. Nothing notices a file that changes between that last read and the runner's.
 
-Checked at run time: each script's text is compared with the plan just before it starts.
+**The history**
+- No change is in effect twice.
+- Scripts stay in the order in which they finished. Undoing the latest, taking one out, or accepting
+  an edit or a removal leaves the others as they were.
+- A new number goes to the script that had the old one, which keeps its place. In a swap the other
+  script gets the old number, and still has to be resolved.
+- A repeat script's checksum is forgotten as it starts, and the one that it started with is recorded
+  once it has finished or is resolved as done. Undoing or taking out a change forgets them all.
+  Nothing else changes them.
+- `resolve` records one event, which is the answer that you gave about the file that you named. It
+  only takes a file that's half-finished, renumbered, edited or missing.
+
+Only tested: which renumbered scripts are paired if several share a text; telling a swap from an
+edit, and finding its other script; and the order in which scripts have to be resolved.
+
+**Checked at run time**
+- Each script's text is compared with the plan just before it starts.
+- Each event is checked against the history, both before it's saved and when it's read back. So a
+  script can't start where one of its changes was made, or an undo for any but the latest.
+
+The tests include a plain model of the plans and the table, random renumberings, each kind of
+journal line written and read back, and the built program on 20,000 changes. Simulated kills, power
+cuts, disk faults and races are tried on single, consolidated, repeat and undo scripts.
