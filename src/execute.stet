@@ -36,7 +36,7 @@ pub fn run_all(edit log: Journal, steps: [Step], script_folder: Path, program: R
 
   claim before run_step(_, _, from, _) { identical(from, script_folder) }
 
-  // It only succeeds once all of them have.
+  // It only succeeds once every step has finished.
   claim if succeeds {
     Runner.run.calls.size == steps.size and every Runner.run returned ending { ending is :finished }
   }

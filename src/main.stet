@@ -20,6 +20,15 @@ claim never uses execute.run_all except [commands.apply, commands.undo]
 // Nor does any other code add an event to a journal.
 claim never uses journal.Journal.record except [execute.run_step, commands.resolve]
 
+claim never uses files except [
+  files.read,
+  journal.create,
+  journal.load,
+  journal.open,
+  journal.Journal.record,
+  Runner.run,
+]
+
 // Applies a folder's change scripts once in each environment.
 data Options {
   scripts: cli.File?,   // the folder of scripts (default: scripts)
