@@ -129,10 +129,11 @@ scripts; and the table.
 - A script starts only after its start has been added to the journal and synced. A run records it
   as finished only if the runner exited with 0, and as not started only if the system said that the
   runner is missing, isn't a program or may not be run.
-- No other code starts a program, and only a run or `resolve` records an event.
+- No other code starts a program, and only a run or `resolve` adds an event to a journal.
 
-Only tested: what survives a kill, a power cut or a failing disk; that runs take turns; signals; and
-the runner's variables. Nothing notices a file that changes between that last read and the runner's.
+Only tested: what survives a kill, a power cut or a failing disk; that opening a journal only mends
+its last line; that runs take turns; signals; joining a file's name to its folder; and the runner's
+variables. A file that changes between that last read and the runner's own isn't noticed in time.
 
 **The history**
 - No change is in effect twice.
@@ -144,10 +145,11 @@ the runner's variables. Nothing notices a file that changes between that last re
   once it has finished or is resolved as done. Undoing or taking out a change forgets them all.
   Nothing else changes them.
 - `resolve` records one event, which is the answer that you gave about the file that you named. It
-  only takes a file that's half-finished, renumbered, edited or missing.
+  only takes a file that blocks.
 
 Only tested: which renumbered scripts are paired if several share a text; telling a swap from an
-edit, and finding its other script; and the order in which scripts have to be resolved.
+edit, and finding its other script; the name that a script blocks under; and the order in which
+scripts have to be resolved.
 
 **Checked at run time**
 - Each script's text is compared with the plan just before it starts.
