@@ -151,3 +151,33 @@ test "an edit that only copies another script's old text is no swap" {
   scripts = folder_of(["1_a=b", each("2_b=b", "2_b=new", "3_c")])
   expect event_for(scripts, past, "1_a", :done) is :edit_accepted(_, _)
 }
+
+test "a script that took a deleted one's number keeps its own place for undoing" {
+  var past = history_after(["1_b=b", "2_c=c", "3_a=a"])
+  entries: [Str] = ["2_c=c", "2_c.undo", "3_b=b", "3_b.undo"]
+  expect problems_after(entries, edit past, "3_b", :done)
+    == ["3_a was applied, but is missing from the folder"]
+
+  _ = problems_after(entries, edit past, "3_a", :not_done)
+  expect undo_order(entries, past) == ["2_c.undo", "3_b.undo"]
+}
+
+test "a deleted script whose number was taken is still known when it comes back" {
+  var past = history_after(["1_a=a", "2_b=b"])
+  _ = problems_after(["1_b=b"], edit past, "1_b", :done)
+  expect plan.blockers(folder_of(["1_b=b", "3_a=a"]), past) is [:renumbered(_, _), ..]
+}
+
+test "a script that took an edited one's number is resolved first, and keeps its place" {
+  var past = history_after(["1_a=a", "2_b=b"])
+  entries: [Str] = ["1_b=b", "1_b.undo", "2_a=a, mended", "2_a.undo"]
+  expect problems_after(
+    entries,
+    edit past,
+    "2_a",
+    each(Verdict.all),
+  ) fails Unresolvable.waits_for_renumbered("1_b", "2_b")
+
+  for file in ["1_b", "2_a"] { _ = problems_after(entries, edit past, file, :done) }
+  expect undo_order(entries, past) == ["1_b.undo", "2_a.undo"]
+}
