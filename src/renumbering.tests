@@ -1,21 +1,24 @@
-// A team renumbers its scripts at random, and a person gives true answers about whatever blocks.
-// This knows nothing of how a renumbering is noticed. It only watches what reaches the environment.
+// A team renumbers and deletes its scripts at random, and a person gives true answers about
+// whatever blocks. This knows nothing of how a renumbering is noticed. It only watches what reaches
+// the environment.
 import ./fixtures { folder_of }
 import ./folder { Folder }
 import ./history { History, Step }
+import ./names { Span }
 import ./plan { Scope }
-import ./resolution
+import ./resolution { Verdict }
 
 // A script's name and text stay the same, whatever its number is.
 type Script = a | b | c | d
 type Slot = Int where 1 <= it <= 5
 
-type Action = give_number(Script, Slot) | apply(last: Slot) | undo | resolve
+type Action = give_number(Script, Slot) | delete(Script) | apply(last: Slot) | undo | resolve
 
 type World {
   numbers: Map<Script, Slot> = Map(),
   environment: List<Script> = [],  // What it really has, in the order that it really ran.
   past: History = History.new(),
+  answers_from_bottom: Bool = false,
 }
 
 fn World.folder(self) -> Folder {
@@ -29,10 +32,13 @@ fn script_in(file: Str) -> Script {
   Script.from_name(name) else panic("each file is named after its script")
 }
 
+fn World.free_slot(self) -> Slot {
+  [1, 2, 3, 4, 5].first_where(slot => not @numbers.values().has(slot)) else panic("5 > 4")
+}
+
 // A script that had the number gets this one's in exchange, or else one that's free.
 fn World.give_number(edit self, script: Script, number: Slot) {
-  free = [1, 2, 3, 4, 5].first_where(slot => not @numbers.values().has(slot)) else panic("5 > 4")
-  vacated: Slot = @numbers.get(script) else free
+  vacated: Slot = @numbers.get(script) else @free_slot()
   for other in @numbers.keys() {
     if @numbers[other] == number { @numbers[other] = vacated }
   }
@@ -53,18 +59,36 @@ fn World.run(edit self, steps: [Step]) {
   }
 }
 
-// Says whether the environment has all that the first blocking file does, if one blocks.
+// Says whether the environment has all that a blocking file does, if one blocks. It starts at the
+// top or the bottom of the list, and passes over any that has to wait.
 fn World.answer(edit self) -> Bool {
   scripts = @folder()
-  file = plan.blockers(scripts, @past).first()?.file() else return false
-  is_there = @environment.has(script_in(file))
-  @past.record(resolution.event_for(scripts, @past, file, if is_there { :done } else { :not_done }))
-  true
+  var files = plan.blockers(scripts, @past).map(blocker => blocker.file())
+  if @answers_from_bottom { files.reverse() }
+  for file in files {
+    verdict: Verdict = if @environment.has(script_in(file)) { :done } else { :not_done }
+    event = resolution.event_for(scripts, @past, file, verdict) catch _ { continue }
+    if event is :withdrawn(span) { @take_out_by_hand(span) }
+    @past.record(event)
+    return true
+  }
+
+  expect files == []
+  false
+}
+
+// A new script may have the number of a deleted one, which then has to go. No other ever does.
+fn World.take_out_by_hand(edit self, span: Span) {
+  applied = @past.applied.first_where(each => each.change.span() == span) else panic("it blocked")
+  script = script_in(applied.change.source.file)
+  expect not @numbers.has(script)
+  @environment.retain(other => other != script)
 }
 
 fn World.act(edit self, action: Action) {
   match action {
     :give_number(script, number) => @give_number(script, number)
+    :delete(script) => _ = @numbers.swap_remove(script)
     :apply(last) => {
       steps = plan.forward(@folder(), @past, Scope { last, allows_late: true }) catch _ { return }
       @run(steps)
@@ -79,6 +103,13 @@ fn World.act(edit self, action: Action) {
 
 fn World.apply_and_undo_all(edit self) {
   while @answer() {}
+
+  // A deleted script can only be undone once it's back.
+  for script in copy @environment {
+    if not @numbers.has(script) { @give_number(script, @free_slot()) }
+  }
+
+  while @answer() {}
   @act(:apply(5))
   expect Set.of(@environment) == Set.of(@numbers.keys())
   for _ in 0..@numbers.size { @act(:undo) }
@@ -86,7 +117,7 @@ fn World.apply_and_undo_all(edit self) {
 }
 
 test "renumbered scripts run exactly once, and are undone in reverse" (actions: List<Action>) {
-  var world = World {}
+  var world = World { answers_from_bottom: each(false, true) }
   for action in [Action.give_number(:a, 1), :give_number(:b, 2), :apply(5)] { world.act(action) }
   for action in actions { world.act(action) }
   world.apply_and_undo_all()
@@ -101,5 +132,19 @@ test "so are three applied scripts, for every way to number them" {
   // The numbers change again when only one answer has been given.
   world.act(:resolve)
   world.give_number(each(Script.all), each(1..=5))
+  world.apply_and_undo_all()
+}
+
+test "and for every way to number two of them and a new one, once the third is deleted" {
+  var world = World { answers_from_bottom: each(false, true) }
+  for at, script in [Script.a, :b, :c] { world.give_number(script, at + 1) }
+  world.act(:apply(5))
+
+  deleted = each(Script.a, :b, :c)
+  world.act(:delete(deleted))
+  for script in Script.all {
+    if script != deleted { world.give_number(script, each(1..=5)) }
+  }
+
   world.apply_and_undo_all()
 }
