@@ -3,10 +3,11 @@
 ## Open questions about the spec
 - **What if applied scripts swap numbers?** Those numbers are in effect, so the scripts are edited
   and not renumbered, and each has to be resolved. Simply accepting the edits would break rule 5, so
-  where the texts have only gone round in a ring, each keeps its place in the order of undoing.
-- **What if a script takes the number of an applied one that was deleted, or edited and moved?**
-  It's edited too. Resolving it as not done takes the other out, and it's then renumbered. Accepting
-  it is an ordinary edit, so it's undone in the other's place.
+  each keeps its place in the order of undoing.
+- **What if an applied script takes the number of one that was deleted, or edited and moved?** It's
+  edited too, and accepting it is a swap. The other gets its old number, and is missing or edited
+  there. Only the text shows this, so an edit that happens to give a script the very text of an
+  `edited`, `missing` or `removed` one is also taken for a swap.
 - **May a late arrival run?** The spec only says that it's noticed. It stops `apply` until someone
   passes `--allow-late`.
 - **Is a script that exits with an error half-finished?** Yes, since only its runner could know
@@ -55,7 +56,7 @@
 - An undo doesn't begin unless each of its scripts has an undo script.
 - A runner that can't be found or started leaves its script pending, and not half-finished. A
   repeat script is then due even if its old text is put back.
-- A script that's deleted halfway through a swap is missing under the name that it ran under. As
+- A deleted script that got its number in a swap is missing under the name that it ran under. As
   with any edited script, it no longer blocks if a consolidated script lists its number.
 - Commands that change an environment take turns, and `plan` and `plan-undo` wait for them. `status`
   and `history` don't wait. Only runs that share the journal's file can take turns.

@@ -86,6 +86,8 @@ paired off in order of number. Consolidated and repeat scripts are never renumbe
   moved up by one are resolved from the top down.
 - Applied scripts that swap numbers among themselves show as edited. Resolve each as done, and they
   keep their places in the order of undoing.
+- So does one that takes the number of a deleted or edited script. Resolve it first, and the other
+  then has its old number.
 - **A script that was both renumbered and edited can't be recognized,** and would run as a new
   change. Nor can one whose new number is only in a consolidated script, so keep that original until
   every environment has resolved it.

@@ -151,8 +151,28 @@ fn Model.remove(edit self, at: Int) {
   @views_ran = none
 }
 
-// With only two texts, scripts can only swap numbers in pairs.
+// The script at `from` has left its place, and its text has replaced that of the one at `to`.
+fn Model.has_moved(self, from: Int, to: Int) -> Bool {
+  (ran, replaced) = (@stack[from], @stack[to])
+  ran.script.makes.size == 1
+    and replaced.script.makes.size == 1
+    and ran.revision != replaced.revision
+    and @present.get(replaced.script) == ran.revision
+    and @present.get(ran.script) != ran.revision
+    and (@has_drifted(ran) or ran.is_excused)
+    and not ran.differs_from.has((replaced.script, ran.revision))
+}
+
+fn Model.places(self) -> List<Int> {
+  List.filled_by(@stack.size, at => at).sorted_by(at => @stack[at].script.makes[0])
+}
+
 fn Model.swap_partner(self, at: Int) -> Int? {
+  @ring_partner(at) else @places().first_where(from => @has_moved(from, at))
+}
+
+// With only two texts, a ring is a pair.
+fn Model.ring_partner(self, at: Int) -> Int? {
   one = @stack[at]
   @stack.find_where(
     other => one.script.makes.size == 1
@@ -185,6 +205,10 @@ fn Model.resolve(edit self, is_done: Bool) -> Text? {
   }
 
   var at = try @first_drifted()
+  if @present.has(@stack[at].script) and @swap_partner(at) is none {
+    at = @places().first_where(to => @has_moved(at, to)) else at
+  }
+
   script = @stack[at].script
   file: Text = if @present.has(script) { script.file } else { @stack[at].file }
   if not is_done {

@@ -142,7 +142,7 @@ spec fn are_all_told_apart(scripts: Folder, past: History) -> Bool {
 }
 
 // The table shows it as edited, missing or removed.
-fn is_displaced(scripts: Folder, applied: Applied) -> Bool {
+pub fn is_displaced(scripts: Folder, applied: Applied) -> Bool {
   drift(scripts, applied) is not none or is_removed(scripts, applied)
 }
 

@@ -146,10 +146,33 @@ test "scripts whose numbers went round in a ring are each resolved, in any order
   expect undo_order(entries, past) == ["1_c.undo", "3_b.undo", "2_a.undo"]
 }
 
-test "an edit that only copies another script's old text is no swap" {
+test "an edit that copies a script that's in place or was consolidated is no swap" {
   past = history_after(["1_a=a", "2_b=b"])
-  scripts = folder_of(["1_a=b", each("2_b=b", "2_b=new", "3_c")])
+  scripts = folder_of(["1_a=b", each("2_b=b", "2-3_all=runonce replaces: 2 3")])
   expect event_for(scripts, past, "1_a", :done) is :edit_accepted(_, _)
+}
+
+test "but it's one if that script is edited or missing" {
+  past = history_after(["1_a=a", "2_b=b"])
+  scripts = folder_of(["1_a=b", each("2_b=new", "3_c")])
+  expect event_for(scripts, past, "1_a", :done)
+    == :swapped(past.applied[1].change, scripts.changes.values()[0])
+}
+
+test "going back to a text that was called a different change is no swap" {
+  var past = history_after(["1_a=same"])
+  _ = problems_after(["2_b=same"], edit past, "2_b", :not_done)
+  _ = problems_after(["2_b=same"], edit past, "1_a", :done)
+  fixtures.run_all(edit past, [apply_step("2_b=same")])
+  _ = problems_after(["2_b=new"], edit past, "2_b", :done)
+  expect problems_after(["2_b=same"], edit past, "2_b", :done) == []
+}
+
+test "of the scripts that had one text, a swap takes one in a ring, or else the lowest" {
+  past = history_after(["1_a=same", "2_b=same", "3_c=c"])
+  (other, was) = each(("2_c=c", 1), ("4_d", 0))
+  expect event_for(folder_of([other, "3_b=same"]), past, "3_b", :done) is :swapped(found, _)
+    and found == past.applied[was].change
 }
 
 test "a script that took a deleted one's number keeps its own place for undoing" {
