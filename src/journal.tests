@@ -114,3 +114,29 @@ test "awkward names and the largest numbers are read back" {
   lines = ([Event.created] + events).map(event => line_for(event))
   expect parse("a", lines.join("")).entries[1..].map(entry => entry.event) == events
 }
+
+fn start_of(number: Number) -> Event {
+  source = Source { file: "{number}_a", checksum: folder.checksum_of("") }
+  :started(:apply(Change { source, numbers: [number] }))
+}
+
+// The line reads back, so later runs add to it. But its block never reaches the disk.
+test "scripts aren't forgotten if a line's sync failed, and it couldn't be cut off" {
+  create("journals", "a")
+  events = List.filled_by(48, at => if at % 2 == 0 { start_of(at) } else { Event.finished })
+  unlucky = each(28..36)
+  for at, event in events {
+    var log = open("journals", "a")
+    if at == unlucky {
+      Fs.failing_syncs = 1
+      Disk.truncate_and_reopen.answer_next(:failed(:other))
+      expect log.record(event) fails io.Error { .. }
+    } else {
+      log.record(event)
+    }
+  }
+
+  Disk.restart(0)
+  snapshot = load("journals", "a", wait: 0s) catch Unusable.damaged(_, _, _) { return }
+  expect snapshot.contents.past.applied.size == 24
+}
