@@ -140,3 +140,31 @@ test "scripts aren't forgotten if a line's sync failed, and it couldn't be cut o
   snapshot = load("journals", "a", wait: 0s) catch Unusable.damaged(_, _, _) { return }
   expect snapshot.contents.past.applied.size == 24
 }
+
+// A start may only be dropped if it's the one line that was torn, since its script hadn't begun.
+// The names are short, so that the zeros hide as many lines as they can.
+test "zeros anywhere are refused, or hide no script that may have run" {
+  source = Source { file: ".repeat", checksum: folder.checksum_of("") }
+  events: List<Event> = [
+    :created,
+    :started(:repeat(source)),
+    :finished,
+    start_of(1),
+    :finished,
+    :withdrawn(names.Span { first: 1, last: 1 }),
+    :started(:repeat(source)),
+    :failed(""),
+    :marked_not_done,
+  ]
+
+  written = events[..each(2..=events.size)]
+  whole = written.map(event => line_for(event)).join("")
+  count = each(1, 60, 512, 4096)
+  for from in 0..whole.size {
+    var text = copy whole.bytes
+    for at in from..min(from + count, text.size) { text[at] = 0 }
+    kept = parse("a", text) catch Unusable.damaged(_, _, _) { continue }
+    lost = written[kept.entries.size..]
+    expect lost.size == 1 or not lost.any(event => event is :started(_))
+  }
+}
