@@ -30,7 +30,7 @@
 4. While a script is edited, renumbered or half-finished, nothing runs until someone resolves it.
 5. Undoing follows the exact reverse of the order actually applied, whatever has been renumbered.
 6. Whenever the command is killed or the power fails, the journal knows of every script that may
-   have run, and calls none finished that wasn't.
+   have run, and calls none finished that wasn't, or else it's refused as damaged.
 7. A repeat script runs again when its text has changed.
 8. Giving an applied script a new number, with the same text, never makes it run again unless
    someone says that it's a different change, or it's undone or taken out.
@@ -62,6 +62,7 @@
   and `history` don't wait. Only runs that share the journal's file can take turns.
 - SIGINT, SIGTERM and SIGHUP wait for the runner, and then stop before the next script, with exit
   code 128 plus the signal's number. Ctrl-C at a terminal also reaches the runner.
-- A journal's torn last line is dropped. Any other damage is an error that names the line.
+- A journal's torn last line is dropped, unless it has zeros and is over 200 bytes long. That and
+  any other damage is an error that names the line.
 - `status` exits with 0 even if an environment is blocked. `plan` exits as `apply` would refuse.
 - An environment's name has only ASCII letters, digits, `-` and `_`.

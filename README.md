@@ -94,6 +94,10 @@ paired off in order of number. Consolidated and repeat scripts are never renumbe
 - A new script with the text of one that's still in place, or that a consolidated script replaced,
   is an ordinary new change.
 
+A journal that's damaged stops every command that reads it. If it ends in zeros that "may hide
+scripts that ran", restore it, or remove that line and compare the environment with `plan`. If it
+already has what `plan ENV --to N` lists, `apply ENV --to N --run true` records that as applied.
+
 In the table, `covered` means that other scripts made that script's changes, and `changed` that a
 repeat script is due. A consolidated script is `partial` where its remaining originals will run, and
 `stranded` where they're needed but are no longer in the folder. `removed` is a missing script that

@@ -132,6 +132,10 @@ fn parse(environment: Str, text: [u8]) -> Contents {
     (line, rest) = text[size..].cut('\n')
     line_number = entries.size + 1
     entry = json.decode_saved<Entry>(line) catch e {
+      if may_hide_a_run(line) {
+        fail Unusable.damaged(environment, line_number, "its zeros may hide scripts that ran")
+      }
+
       if is_torn(line, rest) { break }
       fail Unusable.damaged(environment, line_number, "{e}")
     }
@@ -161,3 +165,10 @@ fn is_torn(line: [u8], rest: [u8]?) -> Bool {
   after = rest else return true
   after.is_empty() and line.has(0)
 }
+
+// A line that starts a script and any other line take more than this together.
+const max_zeroed_line_bytes = 200
+
+// A disk can also lose a whole block, with the ends of its lines. That looks like one torn line,
+// so a line with zeros is only safe to drop if it's too short to have been two.
+fn may_hide_a_run(line: [u8]) -> Bool { line.has(0) and line.size > max_zeroed_line_bytes }

@@ -24,6 +24,16 @@ test "a torn last line is dropped" {
   expect parse("staging", concat([whole, [0, 0, 0], finished[3..], "\n"])).size == whole.size
 }
 
+test "so is a short line that's all zeros, but a long one is refused" {
+  short = concat([created, "\n", List.filled(200, u8(0))])
+  expect parse("a", concat([short, each("", "\n")])).entries.size == 1
+  expect parse("a", concat([short, [0]])) fails Unusable.damaged(
+    "a",
+    2,
+    "its zeros may hide scripts that ran",
+  )
+}
+
 test "any other damage is refused" {
   expect parse("a", "{created}\n<<<<<<< HEAD\n{started}\n") fails Unusable.damaged("a", 2, _)
   expect parse("a", "{created}\n{started[1..]}\n") fails Unusable.damaged("a", 2, _)
