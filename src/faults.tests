@@ -1,7 +1,7 @@
 // Runs the real main against a fake database, through kills, power cuts, disk faults and races.
 import tasks
 import server/scenarios {
-  check_all_or_nothing, check_concurrent, power_loss, run_command, write_file,
+  check_all_or_nothing, check_concurrent, main_host, power_loss, run_command, write_file,
 }
 import ./main as runonce
 
@@ -51,6 +51,10 @@ const apply = "apply staging --run db"
 
 // Does what a person would: clears away any half-done work, and tells the journal the truth.
 fn resolve_any_blocker() {
+  // A kill just after a failed sync leaves a line that reads back until the power fails, and no
+  // program can tell. Its script is then half-finished, so that's when the person looks.
+  if main_host().edit_disk(disk => disk.has_lost_writes()) { power_loss() }
+
   complaint = run_command("plan staging").stderr
   (subject, some(_)) = complaint.cut_text(" is half-finished") else {
     expect complaint == "" and Database.half_done is none
@@ -132,6 +136,22 @@ test "whatever fails, a consolidated script is undone once, and its originals ar
     consolidate()
     expect run_command(apply).exit_code == 0
     _ = simulate(() => run_command("undo staging --run db"))
+    resolve_any_blocker()
+    while run_command("undo staging --run db").exit_code == 0 {}
+    expect run_command("{apply} --to 1").exit_code == 0
+    expect Database.done == by_consolidated + ["1-2_all.undo", "1_a"]
+  })
+}
+
+test "an undo whose end never reached the disk is half-finished, and isn't run again" {
+  with_staging(() => {
+    consolidate()
+    expect run_command(apply).exit_code == 0
+    _ = simulate(
+      replay: "error(Disk.sync_yielding, 4, failed(other)), crash(Disk.truncate_and_reopen, 1), late_power_loss(after_failed_sync, 1)",
+      () => run_command("undo staging --run db"),
+    )
+
     resolve_any_blocker()
     while run_command("undo staging --run db").exit_code == 0 {}
     expect run_command("{apply} --to 1").exit_code == 0
