@@ -31,6 +31,9 @@ expect_lines out 1_one.sh '2_with space.sh'
 expect_exit 0 init staging
 expect_exit 2 apply staging --run ./no-such-runner
 expect_exit 2 apply staging --run scripts/1_one.sh
+expect_exit 2 apply staging --run scripts/1_one.sh/sh
+ln -s loop loop
+expect_exit 2 apply staging --run ./loop
 expect_exit 0 apply staging --run sh -- -e
 expect_exit 0 apply staging --run sh -- -e
 expect_lines staging.db one two
