@@ -17,11 +17,10 @@ pub fn Runner.run(self, environment: Str, step: Step, script: Path) -> Event {
   }
 
   // "Didn't start" lets the script run again unasked, so it's only for a runner that never ran.
-  claim if result is :not_started(_) {
-    exec.run never returned _ and any exec.run(_, _, _, _, _, _) failed error {
-      error.result.status is :not_runnable | :failed(:missing | :denied)
-    }
-  }
+  // And such a runner never blocks the environment.
+  claim (result is :not_started(_))
+    == (exec.run never returned _
+      and any exec.run(_, _, _, _, _, _) failed error { is_refusal_to_start(error.result.status) })
 
   // The user's program is started once, with their arguments and then this script.
   claim exec.run.calls.size <= 1
@@ -47,6 +46,12 @@ pub fn Runner.run(self, environment: Str, step: Step, script: Path) -> Event {
   command = exec.any_program(@program, @arguments + [exec.path_argument(script)])
   outcome = exec.run(command, options) catch e { e.result }
   ending_of(outcome.status)
+}
+
+// These are the reasons that std/exec gives for a program that can't have run.
+spec fn is_refusal_to_start(status: exec.ExitStatus) -> Bool {
+  status is :not_runnable
+    | :failed(:missing | :denied | :not_folder | :invalid | :too_large | :unsupported)
 }
 
 // Only a runner that certainly never started leaves the script pending.
