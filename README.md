@@ -133,8 +133,8 @@ scripts; and the table.
 - The runner gets your arguments and then the path of the planned file, which has been read in that
   step and had the planned checksum.
 - A script starts only after its start has been added to the journal and synced. A run records it
-  as finished only if the runner exited with 0, and as not started only if the system said that the
-  runner is missing, isn't a program or may not be run.
+  as finished only if the runner exited with 0, and as not started exactly when the system said that
+  the runner is missing, isn't a program, may not be run, or has a path or arguments it can't use.
 - No other code starts a program, and only a run or `resolve` adds an event to a journal.
 
 Only tested: what survives a kill, a power cut or a failing disk; that opening a journal only mends

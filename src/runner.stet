@@ -61,8 +61,10 @@ fn ending_of(status: exec.ExitStatus) -> Event {
     :exited(code) => :failed("exit code {code}")
     :killed(signal) => :failed("killed by signal {signal}")
     :not_runnable => :not_started("the runner isn't a program")
-    :failed(:missing) => :not_started("the runner wasn't found")
+    :failed(:missing | :not_folder) => :not_started("the runner wasn't found")
     :failed(:denied) => :not_started("the runner may not be run")
+    :failed(:invalid | :too_large | :unsupported) =>
+      :not_started("the system can't use the runner's path or arguments")
     :failed(reason) => :failed("{reason}")
     :timed_out | :needs_terminal | :too_large | :canceled => :failed("it was stopped")
   }
