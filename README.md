@@ -150,8 +150,8 @@ variables. A file that changes between that last read and the runner's own isn't
 - A repeat script's checksum is forgotten as it starts, and the one that it started with is recorded
   once it has finished or is resolved as done. Undoing or taking out a change forgets them all.
   Nothing else changes them.
-- `resolve` records one event, which is the answer that you gave about the file that you named. It
-  only takes a file that blocks.
+- `resolve` records one event, which is the answer that you gave about the file and the environment
+  that you named. It only takes a file that blocks.
 
 Only tested: which renumbered scripts are paired if several share a text; telling a swap from an
 edit, and finding its other script; the name that a script blocks under; and the order in which

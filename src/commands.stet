@@ -115,6 +115,8 @@ pub fn resolve(
     }
   }
 
+  claim before journal.Journal.record(log, _) { log.environment == environment }
+  claim before scripts.load(_) { journal.open returned _ }
   claim journal.Journal.record.calls.size <= 1
   claim if succeeds { journal.Journal.record returned _ }
   claim never uses programs
