@@ -1,6 +1,23 @@
 # Notes
 
 ## Open questions about the spec
+- **Should a renumbering be noticed across a consolidated script?** It isn't, so a change can run
+  twice. Staging ran `2_cents`, which is now `3_cents` beside a `1-2_all` and no originals:
+  `3_cents` runs again unasked. So it does where `1-2_all` ran while it still held that change, and
+  a new script 2 is then `covered`. And a consolidated script runs over an applied script that was
+  moved into it, once that's accepted as missing. The first could block, as a renumbering does. The
+  others would need each original's checksum in the list.
+- **Should an undo script have to share its script's name?** It's matched by number alone. If
+  `2_cents` is renumbered and `2_cents.undo` is forgotten, that's run to undo a new `2_orders`.
+  Refusing such a folder would catch it, but a script's name could no longer change by itself.
+- **Should the runner's arguments need `--`?** They don't, so `undo staging 3` and
+  `apply staging production` hand the stray word to the runner, where they could be refused.
+- **Should an edit during a run stop it?** A script is only compared just before it starts. An edit
+  of one that has run or is starting blocks the next command. Stopping sooner would mean reading the
+  whole folder at each step, and giving the runner a copy in place of the file.
+- **Should a journal mend itself after a failed sync?** If a kill or a second fault leaves that line
+  in place, a restart can lose it and later ones, and the journal is refused. Replacing the file at
+  each run would prevent that, but would break a journal that's hard-linked or mounted by itself.
 - **What if applied scripts swap numbers?** Those numbers are in effect, so the scripts are edited
   and not renumbered, and each has to be resolved. Simply accepting the edits would break rule 5, so
   each keeps its place in the order of undoing.
@@ -23,6 +40,9 @@
   the table still shows it as `removed`. A new script with its text is renumbered.
 
 ## Rules that must always hold
+Rules 1, 2, 3 and 8 don't yet reach a script that's renumbered across a consolidated one (see the
+first question), or one that's renumbered and edited at once.
+
 1. No change reaches an environment twice, by itself or in a consolidated script, unless it was
    undone in between.
 2. A consolidated script never runs where only some of its originals were applied.
@@ -38,6 +58,7 @@
 ## Other rules
 - Hidden files, names that end in `~` or begin with `README`, and subfolders that aren't named like
   a script are ignored. Any other file that isn't named like a script is an error.
+- So is a link to a subfolder, and a script or a journal that's a link to outside its folder.
 - So are two scripts with one number, an undo script with nothing to undo, and two consolidated
   scripts that partly overlap. One may lie wholly inside another, and the larger is preferred.
 - A script is known by its number, so the rest of its name may change. A repeat script is known by
@@ -51,6 +72,7 @@
 - An applied script may be missing if a consolidated script in the folder lists all of its changes.
 - A half-finished script is resolved before any other. If it was also edited and is resolved as
   done, the edit then has to be resolved too.
+- If two blocking scripts have one name, `resolve` takes the one that's listed first.
 - Repeat scripts wait while `--to` leaves a change pending. They also run again after an edited or
   missing script is resolved as not done.
 - An undo doesn't begin unless each of its scripts has an undo script.

@@ -61,7 +61,7 @@ those until every environment has them.
 The program has to exit with 0 only if the whole script worked.
 
 The exit code is 1 for a refusal, 2 for a bad option, folder, journal or runner, and 3 if a script
-failed.
+failed. Output that can't be written gives 2 or 101.
 
 ## When it refuses
 
@@ -89,8 +89,9 @@ paired off in order of number. Consolidated and repeat scripts are never renumbe
 - So does one that takes the number of a deleted or edited script. Resolve it first, and the other
   then has its old number.
 - **A script that was both renumbered and edited can't be recognized,** and would run as a new
-  change. Nor can one whose new number is only in a consolidated script, so keep that original until
-  every environment has resolved it.
+  change. Nor can one whose old or new number is only in a consolidated script, so keep those
+  originals until every environment has resolved it. And never renumber the original of a
+  consolidated script that has run somewhere, since it would run there again.
 - A new script with the text of one that's still in place, or that a consolidated script replaced,
   is an ordinary new change.
 
@@ -106,7 +107,8 @@ you accepted, and `-` is one that the environment doesn't need.
 ## What's proved and what's tested
 
 The proofs are for any folder and journal, once they've been read. Reading them is only tested: the
-files' names and checksums, lists of originals, and a journal's lines. So is the command line.
+files' names and checksums, lists of originals, and a journal's lines. So is the command line. The
+proofs know a change by its number, so they don't see the same work under another number and text.
 
 **Plans**
 - A script is never planned where any of its changes has been made, so a consolidated script is
@@ -115,7 +117,8 @@ files' names and checksums, lists of originals, and a journal's lines. So is the
   `--to`, and no late arrival unless that's allowed.
 - A full plan has exactly the repeat scripts whose checksum isn't the recorded one. No plan has one
   before a change that's lacking.
-- An undo's plan is the exact reverse of the order in which scripts finished.
+- An undo's plan is the exact reverse of the history's order. Finding the right place in it for a
+  script whose number has changed is only tested.
 - There's no plan to apply or to undo while a script is half-finished, or an applied one has another
   checksum or is halfway through a swap. Nor is there while one is missing, unless that was accepted
   or a consolidated script lists all of its changes.
@@ -162,6 +165,7 @@ scripts have to be resolved.
 - Each event is checked against the history, both before it's saved and when it's read back. So a
   script can't start where one of its changes was made, or an undo for any but the latest.
 
-The tests include a plain model of the plans and the table, random renumberings, each kind of
-journal line written and read back, and the built program on 20,000 changes. Simulated kills, power
-cuts, disk faults and races are tried on single, consolidated, repeat and undo scripts.
+The tests include a plain model of the plans and the table, random renumberings and deletions, each
+kind of journal line written and read back, zeros at every place in a journal, and the built program
+on 20,000 changes. Simulated kills, power cuts, disk faults and races are tried on single,
+consolidated, repeat and undo scripts.
