@@ -1,6 +1,8 @@
 // These tests run the real main on a simulated machine.
 import exec { Script }
-import server/scenarios { CommandResult, read_file, run_command, start_command, wait, write_file }
+import server/scenarios {
+  CommandResult, read_file, remove_file, run_command, start_command, wait, write_file,
+}
 
 with scenarios
 
@@ -388,6 +390,8 @@ test "a half-finished undo is resolved before an edit of the script that it undo
 
 const users = "create table users(cents int);\n"
 const cents = "update users set cents = cents * 100;\n"
+const orders = "create table orders(id int);\n"
+const users_and_orders = "-- runonce replaces: 1 2\n{users}{orders}"
 
 // The lines that the first release wrote for a script that it applied.
 fn applied_lines(file: Str, number: Int, text: Str) -> Text {
@@ -419,7 +423,7 @@ fn with_cents_applied(scene: fn()) {
 
 test "a script that a merge renumbered is resolved before the one that took its number" {
   with_cents_applied(() => {
-    write_file("scripts/002_orders.sql", "create table orders(id int);\n")
+    write_file("scripts/002_orders.sql", orders)
     write_file("scripts/003_cents.sql", cents)
     write_file("scripts/003_cents.undo.sql", "update users set cents = cents / 100;\n")
     expect run_command("plan staging --allow-late") == blocked(
@@ -467,10 +471,10 @@ test "a script is renumbered only where it was applied" {
   })
 }
 
-test "a copy of a script that's in place or was consolidated is a new change" {
+test "a copy of a script that's in place is a new change" {
   with_cents_applied(() => {
-    (file, text) = each(("002_cents.sql", cents), ("001-002_all.sql", "-- runonce replaces: 1 2"))
-    write_file("scripts/{file}", text)
+    write_file("scripts/002_cents.sql", cents)
+    if each(false, true) { write_file("scripts/001-002_all.sql", users_and_orders) }
     write_file("scripts/003_again.sql", cents)
     expect run_command("plan staging") == prints(["apply 003_again.sql"])
   })
@@ -518,6 +522,73 @@ test "scripts that swapped numbers are undone in the reverse of the order that t
       == prints(["undo 1_b.undo", "undo 2_a.undo"])
     expect run_command("history staging").stdout
       .contains("Z  accepted the edit of {first}, which was applied as {was}\n")
+  })
+}
+
+// Staging has applied users and cents. Then cents became 3, and the originals were deleted.
+fn with_cents_beside_consolidated(scene: fn()) {
+  with_cents_applied(() => {
+    remove_file("scripts/001_users.sql")
+    write_file("scripts/001-002_all.sql", users_and_orders)
+    write_file("scripts/003_cents.sql", cents)
+    scene()
+  })
+}
+
+test "a script is renumbered even if a consolidated script lists its old number" {
+  with_cents_beside_consolidated(() => {
+    command = each("plan staging", "apply staging --run db", "undo staging --run db")
+    expect run_command(command) == blocked("003_cents.sql was applied as 002_cents.sql")
+    expect ran() == []
+    expect run_command("status staging") == prints([
+      "script           staging",
+      "001_users.sql    applied",
+      "002_cents.sql    applied",
+      "001-002_all.sql  covered",
+      "003_cents.sql    renumbered",
+      "",
+      "changes made     2 of 3",
+      "state            blocked",
+    ])
+  })
+}
+
+test "as the same change, it strands the consolidated script until its old number is filled" {
+  with_cents_beside_consolidated(() => {
+    expect resolve("003_cents.sql", "done") == prints(["resolved 003_cents.sql"])
+    expect run_command("status staging") == prints([
+      "script           staging",
+      "001_users.sql    applied",
+      "001-002_all.sql  stranded",
+      "003_cents.sql    applied",
+      "",
+      "changes made     2 of 3",
+      "state            blocked",
+    ])
+
+    write_file("scripts/002_orders.sql", orders)
+    expect apply("--allow-late") == prints(["apply 002_orders.sql"])
+  })
+}
+
+test "as a different change, it runs, and its old number stays applied" {
+  with_cents_beside_consolidated(() => {
+    expect resolve("003_cents.sql", "not-done") == prints(["resolved 003_cents.sql"])
+    expect run_command("status staging").stdout.contains("002_cents.sql    applied\n")
+    expect apply() == prints(["apply 003_cents.sql"])
+  })
+}
+
+test "where its new number was applied too, it's a swap, and keeps its place for undoing" {
+  with_cents_beside_consolidated(() => {
+    text = read_file("journals/staging.journal") else panic("it was just written")
+    write_file("journals/staging.journal", text + applied_lines("003_orders.sql", 3, orders))
+    write_file("scripts/002_orders.undo.sql", "drop table orders;\n")
+    write_file("scripts/003_cents.undo.sql", "update users set cents = cents / 100;\n")
+    expect apply() == blocked("003_cents.sql was edited after it was applied")
+    expect resolve("003_cents.sql", "done") == prints(["resolved 003_cents.sql"])
+    expect run_command("plan-undo staging --count 2")
+      == prints(["undo 002_orders.undo.sql", "undo 003_cents.undo.sql"])
   })
 }
 

@@ -146,15 +146,15 @@ test "scripts whose numbers went round in a ring are each resolved, in any order
   expect undo_order(entries, past) == ["1_c.undo", "3_b.undo", "2_a.undo"]
 }
 
-test "an edit that copies a script that's in place or was consolidated is no swap" {
+test "an edit that copies a script that's in place is no swap" {
   past = history_after(["1_a=a", "2_b=b"])
-  scripts = folder_of(["1_a=b", each("2_b=b", "2-3_all=runonce replaces: 2 3")])
+  scripts = folder_of(["1_a=b", "2_b=b"])
   expect event_for(scripts, past, "1_a", :done) is :edit_accepted(_, _)
 }
 
-test "but it's one if that script is edited or missing" {
+test "but it's one if that script is edited, missing or consolidated" {
   past = history_after(["1_a=a", "2_b=b"])
-  scripts = folder_of(["1_a=b", each("2_b=new", "3_c")])
+  scripts = folder_of(["1_a=b", each("2_b=new", "3_c", "2-3_all=runonce replaces: 2 3")])
   expect event_for(scripts, past, "1_a", :done)
     == :swapped(past.applied[1].change, scripts.changes.values()[0])
 }
