@@ -92,7 +92,7 @@ fn Model.renumbered(self) -> List<(Script, Int)> {
       at = @stack.find_where(ran => ran.script == earlier and ran.revision == revision)
         else continue
       ran = @stack[at]
-      has_left = @has_drifted(ran) or (ran.is_excused and not @present.has(earlier))
+      has_left = @has_drifted(ran) or not @present.has(earlier)
       is_taken = pairs.any(pair => pair.1 == at) or @stuck == :undo(earlier)
       if has_left and not is_taken and not ran.differs_from.has((script, revision)) {
         pairs.push((script, at))
@@ -159,7 +159,6 @@ fn Model.has_moved(self, from: Int, to: Int) -> Bool {
     and ran.revision != replaced.revision
     and @present.get(replaced.script) == ran.revision
     and @present.get(ran.script) != ran.revision
-    and (@has_drifted(ran) or ran.is_excused)
     and not ran.differs_from.has((replaced.script, ran.revision))
 }
 

@@ -272,13 +272,12 @@ spec fn is_planned(number: Number, steps: [Step]) -> Bool {
   any step in steps { step is :apply(change) and change.numbers.has(number) }
 }
 
-// The applied script has other text, or the folder still has it or a consolidated script in its
-// place, or someone has said that the two differ.
-spec fn is_another_change(scripts: Folder, applied: Applied, change: Change) -> Bool {
+// The applied script has other text, or the folder still has it in its place, or someone has said
+// that the two differ.
+pub spec fn is_another_change(scripts: Folder, applied: Applied, change: Change) -> Bool {
   was = applied.change
   was.source.checksum != change.source.checksum
     or (scripts.changes.get(was.span()) is some(now) and now.source.checksum == was.source.checksum)
-    or (not scripts.changes.has(was.span()) and scripts.has_consolidated(was.numbers))
     or any other in applied.lookalikes {
       other.span() == change.span() and other.source.checksum == change.source.checksum
     }

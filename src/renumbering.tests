@@ -1,6 +1,6 @@
-// A team renumbers and deletes its scripts at random, and a person gives true answers about
-// whatever blocks. This knows nothing of how a renumbering is noticed. It only watches what reaches
-// the environment.
+// A team renumbers, deletes and consolidates its scripts at random, and a person gives true answers
+// about whatever blocks. This knows nothing of how a renumbering is noticed. It only watches what
+// reaches the environment.
 import ./fixtures { folder_of }
 import ./folder { Folder }
 import ./history { History, Step }
@@ -12,18 +12,30 @@ import ./resolution { Verdict }
 type Script = a | b | c | d
 type Slot = Int where 1 <= it <= 5
 
-type Action = give_number(Script, Slot) | delete(Script) | apply(last: Slot) | undo | resolve
+type Action =
+  | give_number(Script, Slot)
+  | delete(Script)
+  | consolidate(last: Slot)
+  | apply(last: Slot)
+  | undo
+  | resolve
 
 type World {
   numbers: Map<Script, Slot> = Map(),
+  consolidated_to: Slot = 1,  // Unless this is 1, a consolidated script lists the numbers up to it.
   environment: List<Script> = [],  // What it really has, in the order that it really ran.
   past: History = History.new(),
   answers_from_bottom: Bool = false,
 }
 
 fn World.folder(self) -> Folder {
-  entries = @numbers.map((script, number) => "{number}_{script.name}={script.name}")
+  var entries = @numbers.map((script, number) => "{number}_{script.name}={script.name}")
     + @numbers.map((script, number) => "{number}_{script.name}.undo")
+  if @consolidated_to > 1 {
+    list = List.filled_by(@consolidated_to, at => "{at + 1}").join(" ")
+    entries.push("1-{@consolidated_to}_all=runonce replaces: {list}")
+  }
+
   folder_of(entries.map(entry => entry[..]))
 }
 
@@ -89,8 +101,12 @@ fn World.act(edit self, action: Action) {
   match action {
     :give_number(script, number) => @give_number(script, number)
     :delete(script) => _ = @numbers.swap_remove(script)
+    :consolidate(last) => @consolidated_to = last
     :apply(last) => {
       steps = plan.forward(@folder(), @past, Scope { last, allows_late: true }) catch _ { return }
+
+      // No text can show a renumbering where the consolidated script itself ran.
+      if steps.any(step => step is :apply(change) and change.span().is_consolidated()) { return }
       @run(steps)
     }
     :undo => {
@@ -103,8 +119,10 @@ fn World.act(edit self, action: Action) {
 
 fn World.apply_and_undo_all(edit self) {
   while @answer() {}
+  if @consolidated_to > 1 { @act(:apply(5)) }
 
-  // A deleted script can only be undone once it's back.
+  // A deleted script can only be undone once it's back, and a consolidated one may be stranded.
+  @act(:consolidate(1))
   for script in copy @environment {
     if not @numbers.has(script) { @give_number(script, @free_slot()) }
   }
@@ -142,6 +160,7 @@ test "and for every way to number two of them and a new one, once the third is d
 
   deleted = each(Script.a, :b, :c)
   world.act(:delete(deleted))
+  world.act(:consolidate(each(1..=3)))
   for script in Script.all {
     if script != deleted { world.give_number(script, each(1..=5)) }
   }

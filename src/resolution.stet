@@ -25,6 +25,11 @@ pub fn event_for(scripts: Folder, past: History, file: Str, verdict: Verdict) ->
     is_answer(result, verdict) and is_about(result, file, scripts, past)
   }
 
+  // Another script's text is never accepted as a plain edit, which would undo it out of order.
+  claim if succeeds and result is :edit_accepted(span, _) {
+    not has_taken_number(scripts, past, scripts.changes[span])
+  }
+
   found = plan.blockers(scripts, past)
   blocker = found.first_where(each => each.file() == file) else fail Unresolvable.not_blocking(file)
 
@@ -82,6 +87,13 @@ spec fn is_about(event: Event, file: Str, scripts: Folder, past: History) -> Boo
       else => false
     }
   }
+}
+
+// Its number was applied with other text, and its own is that of a script that has left its place.
+spec fn has_taken_number(scripts: Folder, past: History, now: Change) -> Bool {
+  (any applied in past.applied {
+    applied.change.span() == now.span() and applied.change.source.checksum != now.source.checksum
+  }) and any applied in past.applied { not plan.is_another_change(scripts, applied, now) }
 }
 
 // An applied script, and the other text that its number now has.
