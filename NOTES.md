@@ -1,12 +1,6 @@
 # Notes
 
 ## Open questions about the spec
-- **Should a renumbering be noticed across a consolidated script?** It isn't, so a change can run
-  twice. Staging ran `2_cents`, which is now `3_cents` beside a `1-2_all` and no originals:
-  `3_cents` runs again unasked. So it does where `1-2_all` ran while it still held that change, and
-  a new script 2 is then `covered`. And a consolidated script runs over an applied script that was
-  moved into it, once that's accepted as missing. The first could block, as a renumbering does. The
-  others would need each original's checksum in the list.
 - **Should an undo script have to share its script's name?** It's matched by number alone. If
   `2_cents` is renumbered and `2_cents.undo` is forgotten, that's run to undo a new `2_orders`.
   Refusing such a folder would catch it, but a script's name could no longer change by itself.
@@ -24,7 +18,7 @@
 - **What if an applied script takes the number of one that was deleted, or edited and moved?** It's
   edited too, and accepting it is a swap. The other gets its old number, and is missing or edited
   there. Only the text shows this, so an edit that happens to give a script the very text of an
-  `edited`, `missing` or `removed` one is also taken for a swap.
+  applied one that's edited or gone is also taken for a swap.
 - **May a late arrival run?** The spec only says that it's noticed. It stops `apply` until someone
   passes `--allow-late`.
 - **Is a script that exits with an error half-finished?** Yes, since only its runner could know
@@ -40,8 +34,8 @@
   the table still shows it as `removed`. A new script with its text is renumbered.
 
 ## Rules that must always hold
-Rules 1, 2, 3 and 8 don't yet reach a script that's renumbered across a consolidated one (see the
-first question), or one that's renumbered and edited at once.
+Only a script's text shows a renumbering. So rules 1, 2, 3, 5 and 8 don't reach one where the script
+was also edited, the consolidated script itself ran, or the new number is only in a consolidated one.
 
 1. No change reaches an environment twice, by itself or in a consolidated script, unless it was
    undone in between.
@@ -53,7 +47,8 @@ first question), or one that's renumbered and edited at once.
    have run, and calls none finished that wasn't, or else it's refused as damaged.
 7. A repeat script runs again when its text has changed.
 8. Giving an applied script a new number, with the same text, never makes it run again unless
-   someone says that it's a different change, or it's undone or taken out.
+   someone says that it's a different change, or it's undone or taken out. That holds even once a
+   consolidated script has replaced its file.
 
 ## Other rules
 - Hidden files, names that end in `~` or begin with `README`, and subfolders that aren't named like
@@ -70,6 +65,7 @@ first question), or one that's renumbered and edited at once.
 - Accepting an edit of a consolidated script doesn't change which originals count as applied. If
   it adds one that isn't in the folder, the script shows as `stranded` until that's put back.
 - An applied script may be missing if a consolidated script in the folder lists all of its changes.
+  It still shows as `applied`, and blocks nothing by itself.
 - A half-finished script is resolved before any other. If it was also edited and is resolved as
   done, the edit then has to be resolved too.
 - If two blocking scripts have one name, `resolve` takes the one that's listed first.

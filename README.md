@@ -77,23 +77,26 @@ it was, or look at the environment and tell `resolve` what you found.
 | applied, but missing from the folder | It stays applied. | You took it out by hand. |
 
 A script is *renumbered* if its number isn't in effect, and its text is byte for byte that of an
-applied script that the table shows as `edited`, `missing` or `removed`. Several with one text are
-paired off in order of number. Consolidated and repeat scripts are never renumbered.
+applied script that's edited or whose file is gone, even if a consolidated script lists that one's
+number. Several with one text are paired off in order of number. Consolidated and repeat scripts are
+never renumbered.
 - As the same change, it's applied under its new number. It keeps its place in the order of undoing,
-  and uses the new number's undo script. The old number is free.
-- As a different change, it's pending or late, and the old script is left to be resolved.
+  and uses the new number's undo script. The old number is free, so a consolidated script that lists
+  it is `stranded` until a script with that number is put back.
+- As a different change, it's pending or late, and the old script stays as it was.
 - Resolve a half-finished script first, then renumbered ones, and then the rest. So scripts that all
   moved up by one are resolved from the top down.
 - Applied scripts that swap numbers among themselves show as edited. Resolve each as done, and they
   keep their places in the order of undoing.
-- So does one that takes the number of a deleted or edited script. Resolve it first, and the other
-  then has its old number.
+- So does one that takes the number of a deleted or edited script, even if a consolidated script
+  lists its old number. Resolve it first, and the other then has that old number.
 - **A script that was both renumbered and edited can't be recognized,** and would run as a new
-  change. Nor can one whose old or new number is only in a consolidated script, so keep those
-  originals until every environment has resolved it. And never renumber the original of a
-  consolidated script that has run somewhere, since it would run there again.
-- A new script with the text of one that's still in place, or that a consolidated script replaced,
-  is an ordinary new change.
+  change.
+- **Nor can a renumbering where the consolidated script itself ran.** So never renumber the original
+  of a consolidated script that has run somewhere, since it would run there again.
+- **Nor can one whose new number is only in a consolidated script.** So keep that original until
+  every environment has resolved it.
+- A new script with the text of one that's still in place is an ordinary new change.
 
 A journal that's damaged stops every command that reads it. If it ends in zeros that "may hide
 scripts that ran", restore it, or remove that line and compare the environment with `plan`. If it
@@ -123,7 +126,7 @@ proofs know a change by its number, so they don't see the same work under anothe
   checksum or is halfway through a swap. Nor is there while one is missing, unless that was accepted
   or a consolidated script lists all of its changes.
 - Nor is there while a single script that hasn't run has the text of an applied one, unless that one
-  is still in place, was replaced by a consolidated script, or is recorded as a different change.
+  is still in place or is recorded as a different change.
 - Nothing blocks if no script is half-finished or halfway through a swap, and each applied one is in
   its place with its text.
 
@@ -155,17 +158,19 @@ variables. A file that changes between that last read and the runner's own isn't
   Nothing else changes them.
 - `resolve` records one event, which is the answer that you gave about the file and the environment
   that you named. It only takes a file that blocks.
+- A script's new text is never accepted as a plain edit if it's that of an applied script which has
+  left its place, unless the two are recorded as different changes.
 
-Only tested: which renumbered scripts are paired if several share a text; telling a swap from an
-edit, and finding its other script; the name that a script blocks under; and the order in which
-scripts have to be resolved.
+Only tested: which renumbered scripts are paired if several share a text; that a plain edit isn't
+taken for a swap, and finding a swap's other script; the name that a script blocks under; and the
+order in which scripts have to be resolved.
 
 **Checked at run time**
 - Each script's text is compared with the plan just before it starts.
 - Each event is checked against the history, both before it's saved and when it's read back. So a
   script can't start where one of its changes was made, or an undo for any but the latest.
 
-The tests include a plain model of the plans and the table, random renumberings and deletions, each
-kind of journal line written and read back, zeros at every place in a journal, and the built program
-on 20,000 changes. Simulated kills, power cuts, disk faults and races are tried on single,
-consolidated, repeat and undo scripts.
+The tests include a plain model of the plans and the table, random renumberings, deletions and
+consolidations, each kind of journal line written and read back, zeros at every place in a journal,
+and the built program on 20,000 changes. Simulated kills, power cuts, disk faults and races are
+tried on single, consolidated, repeat and undo scripts.

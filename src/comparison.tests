@@ -36,7 +36,7 @@ test "the table shows what blocks each environment, even if it's not in the fold
   interrupted.record(:started(apply_step("5_gone")))
   accepted.record(:removal_accepted(Span { first: 4, last: 4 }))
   columns = [
-    column("a", history_after(["1_a"])),
+    column("a", history_after(["1_a=a"])),
     column("b", history_after([first_two, "3_c=old"])),
     column("c", history_after([first_two, "3_c", "4_gone"])),
     column("d", interrupted),

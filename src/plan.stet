@@ -141,9 +141,10 @@ spec fn are_all_told_apart(scripts: Folder, past: History) -> Bool {
   }
 }
 
-// The table shows it as edited, missing or removed.
-pub fn is_displaced(scripts: Folder, applied: Applied) -> Bool {
-  drift(scripts, applied) is not none or is_removed(scripts, applied)
+// It's edited, or its file is gone. Even a consolidated script that lists its number may have other
+// work in its place.
+fn is_displaced(scripts: Folder, applied: Applied) -> Bool {
+  drift(scripts, applied) is not none or not scripts.changes.has(applied.change.span())
 }
 
 // Each list has its lowest numbers last. A script that's being undone shows as half-finished.

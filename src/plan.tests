@@ -64,7 +64,7 @@ test "a consolidated script runs only where none of its originals did" {
 }
 
 test "originals may be deleted, but an environment that still needs them is refused" {
-  entries: [Str] = [first_three, "4_d"]
+  entries: [Str] = [first_three, "4_d=d"]
   expect planned(entries, history_after(["1_a", "2_b", "3_c"])) == ["4_d"]
   expect planned(entries, history_after(["1_a"])) fails Refusal.stranded("1-3_all", [2, 3])
   expect planned(entries, history_after(["1_a", "3_c"])) fails Refusal.stranded("1-3_all", [2])

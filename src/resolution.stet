@@ -135,7 +135,6 @@ fn may_have_become(scripts: Folder, applied: Applied, now: Change) -> Bool {
   checksum = applied.change.source.checksum
   checksum == now.source.checksum
     and scripts.changes.get(applied.change.span())?.source.checksum != checksum
-    and plan.is_displaced(scripts, applied)
     and not applied.is_told_apart_from(now)
 }
 

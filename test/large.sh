@@ -47,3 +47,9 @@ test "$("$PROGRAM" --scripts moved status old | grep -c ' renumbered$')" -eq $((
 "$PROGRAM" --scripts moved resolve old $((count + 7))_b.sh --as done > left
 test "$(grep -c ' was applied as ' left)" -eq $((count - 3))
 "$PROGRAM" history old | tail -n 1 | grep -q " $((count + 7))_b.sh as the same change as 7_a.sh$"
+
+# So it is once a consolidated script lists their old numbers, but nothing else then blocks.
+cp scripts/1-${count}_all.sh moved
+"$PROGRAM" --scripts moved resolve old $((count + 1))_b.sh --as done > left
+test "$(grep -c ' was applied as ' left)" -eq $((count - 4))
+test "$(grep -c '^still blocked' left)" -eq $((count - 4))
