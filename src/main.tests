@@ -592,6 +592,48 @@ test "where its new number was applied too, it's a swap, and keeps its place for
   })
 }
 
+test "another script's undo script stops every command that reads the folder" {
+  with_staging(["001_users.sql", "002_orders.sql", "003_cents.sql"], () => {
+    _ = apply("--to 2")
+    write_file("scripts/002_cents.undo.sql", "update users set cents = cents / 100;\n")
+    journal_before = read_file("journals/staging.journal")
+    command = each(
+      "undo staging --run db",
+      "plan-undo staging",
+      "apply staging --run db",
+      "plan staging",
+      "resolve staging 002_orders.sql --as done",
+      "status",
+      "list",
+    )
+
+    expect run_command(command)
+      == stops(2, "002_cents.undo.sql isn't named after 002_orders.sql, which has its number")
+    expect ran() == ["001_users.sql", "002_orders.sql"]
+    expect read_file("journals/staging.journal") == journal_before
+  })
+}
+
+test "an undo script's leading zeros and extension may differ from its script's" {
+  pairs: List<(Str, Str)> = [
+    ("001_users.sql", "1_users.undo.sh"),
+    ("002_v1.2", "002_v1.2.undo"),
+    ("003_cents.up.sql", "003_cents.undo.sql"),
+  ]
+
+  with_scripts(pairs.flat_map(pair => [pair.0, pair.1]), () => {
+    expect run_command("list").stdout == pairs.map(pair => "{pair.0}\n  {pair.1}\n").join("")
+  })
+}
+
+test "a script and its undo script may be renamed together" {
+  with_staging(["1_a", "1_a.undo"], () => {
+    _ = apply()
+    for file in ["1_b", "1_b.undo"] { write_file("renamed/{file}", "1_a") }
+    expect undo("--scripts renamed") == prints(["undo 1_b.undo"])
+  })
+}
+
 test "originals may be listed in a comment that's closed" {
   with_staging(["2_b.sql"], () => {
     write_file("scripts/1-3_all.sql", "/* runonce replaces: 1 2 3 */\n")
