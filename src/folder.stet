@@ -45,6 +45,15 @@ pub type Folder {
     @changes.get(span) is some(change) and change.numbers.has(number)
   }
 
+  claim are_named_alike(@undos, @changes)
+
+// Each undo script is named after the script of its number or range, if there is one.
+spec fn are_named_alike(undos: Map<Span, Source>, changes: Map<Span, Change>) -> Bool {
+  every span, undo in undos {
+    if changes.get(span) is some(change) { names.is_named_after(undo.file, change.source.file) }
+  }
+}
+
 pub type Invalid =
   | bad_name(file: Text)
   | same_number(file: Text, other: Text)

@@ -29,3 +29,37 @@ test "consolidated scripts may not partly overlap" {
 }
 
 expect folder_of([one_two, "2_b.undo", "1-2_x.undo"]).undos.size == 2
+
+// An undo script that has outlived its original isn't compared with the consolidated script's name.
+expect folder_of([one_two, "2_other.undo"]).undos.size == 1
+
+// What lies between two dots of a name.
+table Part | text: Str {
+  plain    | "a"
+  capital  | "A"
+  longer   | "ab"
+  joined   | "a_a"
+  empty    | ""
+  undone   | "undone"
+}
+
+fn dotted(parts: [Part]) -> Text { parts.map(part => part.text).join(".") }
+
+// The parts are those of each file's name after its number, up to any marker.
+fn check_pair(undo_parts: [Part], script_parts: [Part]) {
+  (number, text) = each(("1", ""), ("1-2", "runonce replaces: 1 2"))
+  undo = "0{number}_{dotted(undo_parts)}.undo{each("", ".sql", ".undone")}"
+  script = "{number}_{dotted(script_parts)}"
+  is_accepted = (folder_of([undo, "{script}={text}"]).undos.size == 1) catch _ { false }
+  expect is_accepted == (script_parts.first_items(undo_parts.size) == undo_parts)
+}
+
+test "an undo script is accepted exactly if its script's name begins with its own, part for part" (
+  common: List<Part>,
+  undo_part: Part,
+  script_part: Part,
+  extensions: List<Part>,
+) {
+  check_pair(common + [undo_part], common + [script_part] + extensions)
+  check_pair([script_part] + common + [undo_part], [script_part] + common)
+}

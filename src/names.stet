@@ -40,6 +40,14 @@ fn span_of(name: Str) -> Span? {
   Span { first, last }
 }
 
+// Returns true if what follows the script's first `_` is the undo script's name, alone or before a
+// dot. That name lies between the undo script's first `_` and its marker.
+pub fn is_named_after(undo: Str, script: Str) -> Bool {
+  name = undo.cut_last('.').0.trim_suffix(".undo").cut('_').1 else return false
+  rest = script.cut('_').1?.strip_prefix(name) else return false
+  rest.is_empty() or rest.starts_with(".")
+}
+
 pub fn parse_number(digits: Str) -> Number? { try digits.parse_digits(10) }
 
 expect role_of("007_add_users.sql") == :change(Span { first: 7, last: 7 })

@@ -426,6 +426,15 @@ pub fn backward(scripts: Folder, past: History, count: Size) -> List<Step> {
     }
   }
 
+  // It never uses an undo script that's named differently from the folder's script of that number.
+  claim if succeeds {
+    every step in result {
+      if step is :undo(span, source) and scripts.changes.get(span) is some(change) {
+        names.is_named_after(source.file, change.source.file)
+      }
+    }
+  }
+
   refuse_if_blocked(scripts, past)
   if count > past.applied.size { fail Refusal.too_few(past.applied.size) }
 
