@@ -1,9 +1,6 @@
 # Notes
 
 ## Open questions about the spec
-- **Should an undo script have to share its script's name?** It's matched by number alone. If
-  `2_cents` is renumbered and `2_cents.undo` is forgotten, that's run to undo a new `2_orders`.
-  Refusing such a folder would catch it, but a script's name could no longer change by itself.
 - **Should the runner's arguments need `--`?** They don't, so `undo staging 3` and
   `apply staging production` hand the stray word to the runner, where they could be refused.
 - **Should an edit during a run stop it?** A script is only compared just before it starts. An edit
@@ -43,6 +40,7 @@ was also edited, the consolidated script itself ran, or the new number is only i
 3. No change is silently left out: after a full `apply` succeeds, the environment has them all.
 4. While a script is edited, renumbered or half-finished, nothing runs until someone resolves it.
 5. Undoing follows the exact reverse of the order actually applied, whatever has been renumbered.
+   It never uses an undo script that's named differently from the folder's script of that number.
 6. Whenever the command is killed or the power fails, the journal knows of every script that may
    have run, and calls none finished that wasn't, or else it's refused as damaged.
 7. A repeat script runs again when its text has changed.
@@ -56,8 +54,8 @@ was also edited, the consolidated script itself ran, or the new number is only i
 - So is a link to a subfolder, and a script or a journal that's a link to outside its folder.
 - So are two scripts with one number, an undo script with nothing to undo, and two consolidated
   scripts that partly overlap. One may lie wholly inside another, and the larger is preferred.
-- A script is known by its number, so the rest of its name may change. A repeat script is known by
-  its whole name, and may be deleted freely.
+- A script is known by its number, so the rest of its name may change along with its undo script's.
+  A repeat script is known by its whole name, and may be deleted freely.
 - Any changed byte is an edit, even a line ending. Only the text that an environment ran counts
   there. Undo scripts, and files that a script includes, aren't watched for edits.
 - A consolidated script takes the place of its first original. A change inside its range that it

@@ -35,6 +35,12 @@ The last command prints:
 | `001-020_name.sql` | A consolidated script. It may have a `001-020_name.undo.sql`. |
 | `name.repeat.sql` | Runs whenever its text has changed. These run after all changes, by name. |
 
+An undo script has to be named after its script, or the folder is refused. Its name lies between its
+first `_` and `.undo`. What follows the first `_` of the script with that number or range has to be
+that name, in the same case, alone or followed by a dot and anything else. So `7_name.undo.sh` suits
+`007_name.up.sql`. You may rename both together. An undo script that has outlived its original is
+matched by number alone, so check those when you renumber.
+
 A consolidated script lists the number of each of its originals, on one or more lines such as
 `-- runonce replaces: 1 2 5 20`, however the comment begins. The list may end with `*/` or `-->`,
 with or without a space before it, and with only white space after it on that line. Anything else
@@ -122,6 +128,8 @@ proofs know a change by its number, so they don't see the same work under anothe
   before a change that's lacking.
 - An undo's plan is the exact reverse of the history's order. Finding the right place in it for a
   script whose number has changed is only tested.
+- It never has an undo script that's named differently from the folder's script of that number.
+  Comparing two names is only tested.
 - There's no plan to apply or to undo while a script is half-finished, or an applied one has another
   checksum or is halfway through a swap. Nor is there while one is missing, unless that was accepted
   or a consolidated script lists all of its changes.
@@ -171,6 +179,6 @@ order in which scripts have to be resolved.
   script can't start where one of its changes was made, or an undo for any but the latest.
 
 The tests include a plain model of the plans and the table, random renumberings, deletions and
-consolidations, each kind of journal line written and read back, zeros at every place in a journal,
-and the built program on 20,000 changes. Simulated kills, power cuts, disk faults and races are
-tried on single, consolidated, repeat and undo scripts.
+consolidations, random names for undo scripts, each kind of journal line written and read back, zeros
+at every place in a journal, and the built program on 20,000 changes. Simulated kills, power cuts,
+disk faults and races are tried on single, consolidated, repeat and undo scripts.

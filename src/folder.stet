@@ -58,6 +58,7 @@ pub type Invalid =
   | bad_name(file: Text)
   | same_number(file: Text, other: Text)
   | stray_undo(file: Text)
+  | misnamed_undo(file: Text, script: Text)
   | bad_originals(file: Text, span: Span)
   | not_consolidated(file: Text)
   | overlap(file: Text, other: Text)
@@ -67,6 +68,7 @@ pub fn Invalid.message(self) -> Text {
     :bad_name(file) => "{file} isn't named like a script, such as 001_name.sql or name.repeat.sql"
     :same_number(file, other) => "{file} and {other} have the same number"
     :stray_undo(file) => "{file} has no script to undo"
+    :misnamed_undo(file, script) => "{file} isn't named after {script}, which has its number"
     :bad_originals(file, span) =>
       "{file} has to list the numbers of all its originals, from {span.first} to {span.last}, "
         + "as in: -- runonce replaces: 1 2 3"
@@ -97,6 +99,7 @@ pub fn Folder.of<E>(files: [Text], read_file: fn(Str) -> List<u8> fails E) -> Fo
 
   repeats.sort_by(source => source.file[..])
   by_span = in_running_order(changes)
+  check_undo_names(undos, by_span)
   scripts = Folder { outermost: outermost_of(by_span), changes: by_span, undos, repeats }
   scripts.check_undos()
   scripts.check_nesting()
@@ -131,6 +134,16 @@ pub fn Folder.replaces(self, numbers: Numbers) -> Bool {
   @outermost.get(numbers[0]) is some(span)
     and span.is_consolidated()
     and numbers.all(number => @outermost.get(number) == span)
+}
+
+// An undo script that was forgotten in a renumbering would undo whatever took its number.
+fn check_undo_names(undos: Map<Span, Source>, changes: Map<Span, Change>) {
+  claim succeeds == are_named_alike(undos, changes)
+
+  for span, undo in undos {
+    script = (changes.get(span) else continue).source.file
+    if not names.is_named_after(undo.file, script) { fail Invalid.misnamed_undo(undo.file, script) }
+  }
 }
 
 fn Folder.check_undos(self) {
