@@ -106,6 +106,27 @@ test "a mistyped environment gets nothing" {
   })
 }
 
+fn refuses_word(word: Str) -> CommandResult {
+  stops(2, "unexpected {word}: the runner's arguments go after -- (see --help)")
+}
+
+test "a stray word is refused, and never reaches the runner" {
+  with_staging(["1_a", "1_a.undo", "2_b"], () => {
+    _ = apply("--to 1")
+    _ = run_command("init production")
+    journal_before = read_file("journals/staging.journal")
+    (command, word) = each(
+      ("apply staging production --run db", "production"),
+      ("apply staging 1 --run db", "1"),
+      ("undo staging 3 --run db -- -q", "3"),
+      ("undo staging 3", "3"),
+    )
+
+    expect run_command(command) == refuses_word(word)
+    expect ran() == ["1_a"] and read_file("journals/staging.journal") == journal_before
+  })
+}
+
 test "a script that fails stops the run, and blocks the next" {
   with_staging(["1_a.sql", "2_b.sql", "3_c.sql"], () => {
     Exec.register("db", Script { code: 7 }, ["scripts/2_b.sql"])
