@@ -127,6 +127,44 @@ test "a stray word is refused, and never reaches the runner" {
   })
 }
 
+// One thing that a person may type, and its words. Only some are options of `apply` and `undo`.
+table Typed | text: Str             | words: [Str]               | is_option: Bool {
+  runner    | "--run db"            | ["--run", "db"]            | true
+  joined    | "--scripts=scripts"   | ["--scripts=scripts"]      | true
+  apart     | "--journals journals" | ["--journals", "journals"] | true
+  again     | "staging"             | ["staging"]                | false
+  number    | "1"                   | ["1"]                      | false
+  negative  | "-1"                  | ["-1"]                     | false
+  dash      | "-"                   | ["-"]                      | false
+  letters   | "-eu"                 | ["-eu"]                    | false
+  mistyped  | "--too 1"             | ["--too", "1"]             | false
+}
+
+fn command_line(parts: [Typed]) -> Text { parts.map(part => " {part.text}").join("") }
+
+test "the runner gets just what follows --, and any other word is refused" (
+  before: List<Typed>,
+  groups: List<List<Typed>>,  // Each of these follows a -- of its own.
+) {
+  with_staging(["1_a", "1_a.undo", "2_b"], () => {
+    _ = apply("--to 1")
+    journal_before = read_file("journals/staging.journal")
+    (start, script) = each(("apply --to 2 staging", "2_b"), ("undo staging --count 1", "1_a.undo"))
+    given = each(before, before.filter(part => part.is_option)) + [:runner]
+    after = groups.map(group => " --{command_line(group)}").join("")
+    outcome = run_command("{start}{command_line(given)}{after}")
+
+    if given.first_where(part => not part.is_option) is some(stray) {
+      expect outcome == refuses_word(stray.words[0])
+      expect ran() == ["1_a"] and read_file("journals/staging.journal") == journal_before
+    } else {
+      words = groups.map(group => group.flat_map(part => part.words.map(word => "{word}")))
+      expect outcome.exit_code == 0
+      expect Exec.calls[1..] == [["db"] + words.join(["--"]) + ["scripts/{script}"]]
+    }
+  })
+}
+
 test "a script that fails stops the run, and blocks the next" {
   with_staging(["1_a.sql", "2_b.sql", "3_c.sql"], () => {
     Exec.register("db", Script { code: 7 }, ["scripts/2_b.sql"])
