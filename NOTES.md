@@ -1,8 +1,6 @@
 # Notes
 
 ## Open questions about the spec
-- **Should the runner's arguments need `--`?** They don't, so `undo staging 3` and
-  `apply staging production` hand the stray word to the runner, where they could be refused.
 - **Should an edit during a run stop it?** A script is only compared just before it starts. An edit
   of one that has run or is starting blocks the next command. Stopping sooner would mean reading the
   whole folder at each step, and giving the runner a copy in place of the file.
@@ -47,6 +45,7 @@ was also edited, the consolidated script itself ran, or the new number is only i
 8. Giving an applied script a new number, with the same text, never makes it run again unless
    someone says that it's a different change, or it's undone or taken out. That holds even once a
    consolidated script has replaced its file.
+9. The runner gets only what follows `--`, and then the script.
 
 ## Other rules
 - Hidden files, names that end in `~` or begin with `README`, and subfolders that aren't named like
@@ -81,4 +80,5 @@ was also edited, the consolidated script itself ran, or the new number is only i
 - A journal's torn last line is dropped, unless it has zeros and is over 200 bytes long. That and
   any other damage is an error that names the line.
 - `status` exits with 0 even if an environment is blocked. `plan` exits as `apply` would refuse.
-- An environment's name has only ASCII letters, digits, `-` and `_`.
+- An environment's name has only ASCII letters, digits, `-` and `_`. If none comes before `--`, it's
+  the first word after it, which the runner doesn't get.

@@ -64,7 +64,8 @@ those until every environment has them.
 
 `--scripts FOLDER` and `--journals FOLDER` choose other folders. Each script runs as
 `PROGRAM ARGS SCRIPT`, with `RUNONCE_ENVIRONMENT` and `RUNONCE_ACTION` (apply, undo or repeat) set.
-The program has to exit with 0 only if the whole script worked.
+The program has to exit with 0 only if the whole script worked. `ARGS` come only after `--`. Before
+it, `apply` and `undo` refuse any word but the environment, their options and those options' values.
 
 The exit code is 1 for a refusal, 2 for a bad option, folder, journal or runner, and 3 if a script
 failed. Output that can't be written gives 2 or 101.
@@ -179,6 +180,7 @@ order in which scripts have to be resolved.
   script can't start where one of its changes was made, or an undo for any but the latest.
 
 The tests include a plain model of the plans and the table, random renumberings, deletions and
-consolidations, random names for undo scripts, each kind of journal line written and read back, zeros
-at every place in a journal, and the built program on 20,000 changes. Simulated kills, power cuts,
-disk faults and races are tried on single, consolidated, repeat and undo scripts.
+consolidations, random names for undo scripts, random command lines, each kind of journal line
+written and read back, zeros at every place in a journal, and the built program on 20,000 changes.
+Simulated kills, power cuts, disk faults and races are tried on single, consolidated, repeat and
+undo scripts.

@@ -41,9 +41,9 @@ type Command =
   | init(environment: Environment)  // start a journal for a new environment
   | status(environments: List<Environment>)  // compare these environments, or all
   | plan(environment: Environment, Plan)  // show what apply would run
-  | apply(environment: Environment, arguments: List<Text>, Apply)  // run what remains
+  | apply(environment: Environment, Apply)  // run what remains
   | plan_undo(environment: Environment, PlanUndo)  // show what undo would run
-  | undo(environment: Environment, arguments: List<Text>, Undo)  // undo the latest scripts
+  | undo(environment: Environment, Undo)  // undo the latest scripts
   | resolve(environment: Environment, file: Text, Resolve)  // settle a blocking script
   | history(environment: Environment)  // show all that has happened, in order
 
@@ -52,10 +52,17 @@ data Plan {
   allow_late: Bool,  // include scripts numbered below one that was already applied
 }
 
+// What's left of the command line once the environment and the options are taken out. That includes
+// unknown options, so that the first stray word is the one that's named.
+type Word =
+  | dashes
+  | word(cli.AnyText)  // for the runner, and only after --
+
 data Apply {
-  run: cli.Setting,  // run each script as PROGRAM ARGUMENTS... SCRIPT
-  to: Number?,       // stop after this change
-  allow_late: Bool,  // include scripts numbered below one that was already applied
+  words: List<Word>,
+  run: cli.Setting?,  // run each script as PROGRAM ARGUMENTS... SCRIPT (required)
+  to: Number?,        // stop after this change
+  allow_late: Bool,   // include scripts numbered below one that was already applied
 }
 
 type Count = Size where it > 0
@@ -65,8 +72,9 @@ data PlanUndo {
 }
 
 data Undo {
-  run: cli.Setting,  // run each undo script as PROGRAM ARGUMENTS... SCRIPT
-  count: Count = 1,  // how many scripts to undo
+  words: List<Word>,
+  run: cli.Setting?,  // run each undo script as PROGRAM ARGUMENTS... SCRIPT (required)
+  count: Count = 1,   // how many scripts to undo
 }
 
 data Resolve {
@@ -77,6 +85,7 @@ Options is cli.Cli {
   scripts as "--scripts FOLDER", journals as "--journals FOLDER", command as "COMMAND"
 }
 
+Word is cli.Cli { dashes as "--", word as "ARGUMENTS" }
 Plan is cli.Cli { to as "--to NUMBER" }
 Apply is cli.Cli { run as "--run PROGRAM", to as "--to NUMBER" }
 Undo is cli.Cli { run as "--run PROGRAM" }
@@ -90,6 +99,20 @@ fn scope_of(to: Number?, allows_late: Bool) -> plan.Scope {
   plan.Scope { last: to else Int.max_value(), allows_late }
 }
 
+// A stray word is reported before a missing `--run`, since it may be that option mistyped.
+fn runner_of(program: Setting?, words: [Word]) -> Runner {
+  if words.first() is some(:word(stray)) {
+    fail cli.invalid("runonce", "unexpected {stray.text()}: the runner's arguments go after --")
+  }
+
+  arguments = words.filter_map(each => match each {
+    :dashes => none
+    :word(argument) => argument.text()
+  })
+
+  Runner { program: program else fail cli.invalid("runonce", "--run is needed"), arguments }
+}
+
 fn run(options: Options) {
   scripts: Path = options.scripts?.path() else "scripts"
   journals: Path = options.journals?.path() else "journals"
@@ -99,14 +122,14 @@ fn run(options: Options) {
     :status(environments) => commands.show_status(scripts, journals, environments)
     :plan(environment, given) =>
       commands.show_plan(scripts, journals, environment, scope_of(given.to, given.allow_late))
-    :apply(environment, arguments, given) => {
-      runner = Runner { program: given.run.setting(), arguments }
+    :apply(environment, given) => {
+      runner = runner_of(given.run?.setting(), given.words)
       commands.apply(scripts, journals, environment, scope_of(given.to, given.allow_late), runner)
     }
     :plan_undo(environment, given) =>
       commands.show_undo(scripts, journals, environment, given.count)
-    :undo(environment, arguments, given) => {
-      runner = Runner { program: given.run.setting(), arguments }
+    :undo(environment, given) => {
+      runner = runner_of(given.run?.setting(), given.words)
       commands.undo(scripts, journals, environment, given.count, runner)
     }
     :resolve(environment, file, given) =>
@@ -133,6 +156,7 @@ fn main() -> u8 {
   options = cli.read<Options>("runonce") catch e { return cli.report(e) }
   run(options) catch failure {
     return match failure {
+      cli.Error(e) => cli.report(e)
       plan.Refusal(e) => report(refused, e.lines())
       execute.Halt(e) => report(exit_code_for(e), [e.message()])
       resolution.Unresolvable(e) => report(refused, [e.message()])

@@ -127,6 +127,22 @@ test "a stray word is refused, and never reaches the runner" {
   })
 }
 
+test "a runner has to be named" {
+  with_staging(["1_a"], () => {
+    expect run_command(each("apply staging", "undo staging -- --run db"))
+      == stops(2, "--run is needed (see --help)")
+    expect run_command("apply staging --rnu db") == refuses_word("--rnu")
+  })
+}
+
+test "an environment that looks like an option can follow --" {
+  with_staging(["1_a"], () => {
+    _ = run_command("init -- -x")
+    expect run_command("apply --run db -- -x -q") == prints(["apply 1_a"])
+    expect Exec.calls == [["db", "-q", "scripts/1_a"]]
+  })
+}
+
 // One thing that a person may type, and its words. Only some are options of `apply` and `undo`.
 table Typed | text: Str             | words: [Str]               | is_option: Bool {
   runner    | "--run db"            | ["--run", "db"]            | true

@@ -34,6 +34,7 @@ expect_exit 2 apply staging --run scripts/1_one.sh
 expect_exit 2 apply staging --run scripts/1_one.sh/sh
 ln -s loop loop
 expect_exit 2 apply staging --run ./loop
+expect_exit 2 apply staging production --run sh
 expect_exit 0 apply staging --run sh -- -e
 expect_exit 0 apply staging --run sh -- -e
 expect_lines staging.db one two
