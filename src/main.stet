@@ -56,7 +56,7 @@ data Plan {
 // unknown options, so that the first stray word is the one that's named.
 type Word =
   | dashes
-  | word(cli.AnyText)  // for the runner, and only after --
+  | word(cli.AnyText)  // for the runner; any other word is refused
 
 data Apply {
   words: List<Word>,
@@ -85,7 +85,7 @@ Options is cli.Cli {
   scripts as "--scripts FOLDER", journals as "--journals FOLDER", command as "COMMAND"
 }
 
-Word is cli.Cli { dashes as "--", word as "ARGUMENTS" }
+Word is cli.Cli { dashes as "--", word as "RUNNER_WORDS" }
 Plan is cli.Cli { to as "--to NUMBER" }
 Apply is cli.Cli { run as "--run PROGRAM", to as "--to NUMBER" }
 Undo is cli.Cli { run as "--run PROGRAM" }
@@ -152,11 +152,23 @@ fn exit_code_for(halt: execute.Halt) -> u8 {
   }
 }
 
+// std/cli can't put `--` in a usage line, so a name of the same width holds its place.
+fn with_dashes(usage: Str) -> Text { usage.replace("RUNNER_WORDS", "-- ARGUMENTS") }
+
+fn report_usage(e: cli.Error) -> u8 {
+  if e.reason is :help {
+    for line in e.help { Console.print(with_dashes("{line}")) }
+    return 0
+  }
+
+  report(bad_input, [with_dashes("{e} (see --help)")])
+}
+
 fn main() -> u8 {
-  options = cli.read<Options>("runonce") catch e { return cli.report(e) }
+  options = cli.read<Options>("runonce", prints_help: false) catch e { return report_usage(e) }
   run(options) catch failure {
     return match failure {
-      cli.Error(e) => cli.report(e)
+      cli.Error(e) => report_usage(e)
       plan.Refusal(e) => report(refused, e.lines())
       execute.Halt(e) => report(exit_code_for(e), [e.message()])
       resolution.Unresolvable(e) => report(refused, [e.message()])

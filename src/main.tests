@@ -127,6 +127,24 @@ test "a stray word is refused, and never reaches the runner" {
   })
 }
 
+test "the help shows where the runner's arguments go" {
+  with_scripts([], () => {
+    command = each("apply", "undo")
+    expect run_command("--help").stdout.contains("  {command} ENVIRONMENT [-- ARGUMENTS...]  ")
+
+    expect run_command("{command} --run db") == stops(
+      2,
+      "too few arguments for ENVIRONMENT [-- ARGUMENTS...]: expected at least 1 (see --help)",
+    )
+
+    outcome = run_command("{command} --help")
+    expect outcome.exit_code == 0
+    expect outcome.stdout.starts_with(
+      "usage: runonce {command} [options] ENVIRONMENT [-- ARGUMENTS...]\n"
+    )
+  })
+}
+
 test "a runner has to be named" {
   with_staging(["1_a"], () => {
     expect run_command(each("apply staging", "undo staging -- --run db"))
