@@ -131,9 +131,9 @@ proofs know a change by its number, so they don't see the same work under anothe
   script whose number has changed is only tested.
 - It never has an undo script that's named differently from the folder's script of that number.
   Comparing two names is only tested.
-- There's no plan to apply or to undo while a script is half-finished, or an applied one has another
-  checksum or is halfway through a swap. Nor is there while one is missing, unless that was accepted
-  or a consolidated script lists all of its changes.
+- There's no plan to apply or to undo while a script is half-finished, or an applied one that's in
+  the folder has another checksum or is halfway through a swap. Nor is there while one is missing,
+  unless that was accepted or a consolidated script lists all of its changes.
 - Nor is there while a single script that hasn't run has the text of an applied one, unless that one
   is still in place or is recorded as a different change.
 - Nothing blocks if no script is half-finished or halfway through a swap, and each applied one is in
