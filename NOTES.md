@@ -1,10 +1,10 @@
 # Notes
 
 ## Open questions about the spec
-- **Should an undo script that has outlived its original be checked against the journal?** It's
-  matched by number alone, as the owner asked. So if `2_cents` and `3_orders` swap numbers, orders
-  goes into `1-2_all`, and `2_cents.undo` is forgotten, that file is run to undo orders. Comparing
-  its name with the one that the script ran under would catch that, but not allow a later renaming.
+- **May a tried consolidated script run if it reaches past the held change?** Say staging ran
+  `1-3_all`, which lists 1 and 3, and hasn't run the late `2_b`. A fresh follower stops at 2, and
+  "later ones wait", so `1-3_all` can't run, just as with `--to 1`. It's refused over change 1 until
+  staging has 2. The other reading would run `1-3_all`, and then hold at 2.
 
 ## Rules that must always hold
 Only a script's text shows a renumbering. So rules 1, 2, 3, 5 and 8 don't reach one where the script
@@ -14,17 +14,22 @@ script.
 1. No change reaches an environment twice, by itself or in a consolidated script, unless it was
    undone in between.
 2. A consolidated script never runs where only some of its originals were applied.
-3. No change is silently left out: after a full `apply` succeeds, the environment has them all.
+3. Nothing is silently left out: an `apply` without `--to` that succeeds has made every change and
+   run every due repeat script, or has said where it was held.
 4. While a script is edited, renumbered or half-finished, nothing runs until someone resolves it.
 5. Undoing follows the exact reverse of the order actually applied, whatever has been renumbered.
    It never uses an undo script that's named differently from the folder's script of that number.
 6. Whenever the command is killed or the power fails, the journal knows of every script that may
    have run, and calls none finished that wasn't, or else it's refused as damaged.
-7. A repeat script runs again when its text has changed.
+7. A repeat script runs again when its text has changed, though a follower may be held first.
 8. Giving an applied script a new number, with the same text, never makes it run again unless
    someone says that it's a different change, or it's undone or taken out. That holds even once a
    consolidated script has replaced its file.
 9. The runner gets only what follows `--`, and then the script.
+10. Without `--ahead`, a follower never applies or repeats a script that wasn't tried in its leader
+    when the plan was made. Following makes no exception to rules 1 and 2.
+11. `plan` and `apply` never change a leader or wait for it, and it can be used while its follower's
+    scripts run. So two environments that follow each other never hang.
 
 ## Other rules
 - Hidden files, names that end in `~` or begin with `README`, and subfolders that aren't named like
@@ -63,8 +68,8 @@ script.
 - A late arrival stops `apply` until someone passes `--allow-late`.
 - Repeat scripts have no undo scripts, and aren't undone. But an undo may destroy what they made, so
   they all run again at the next `apply`.
-- Repeat scripts wait while `--to` leaves a change pending. They also run again after an edited or
-  missing script is resolved as not done.
+- Repeat scripts wait while a change is left pending, unless it's one that the leader lacks too.
+  They also run again after an edited or missing script is resolved as not done.
 - An undo doesn't begin unless each of its scripts has an undo script.
 - A runner that can't be found or started leaves its script pending, and not half-finished. A
   repeat script is then due even if its old text is put back.
@@ -82,3 +87,16 @@ script.
 - `status` exits with 0 even if an environment is blocked. `plan` exits as `apply` would refuse.
 - An environment's name has only ASCII letters, digits, `-` and `_`. If none comes before `--`, it's
   the first word after it, which the runner doesn't get.
+- `follow` and `unfollow` are recorded even if they change nothing, and don't read the scripts.
+  `follow` exits with 2 if either journal is missing or damaged, or if the two names are the same.
+- Only the direct leader matters. A follower reads it once, after any wait for its own turn, so what
+  happens there later doesn't stop a run.
+- A follower's refusals come in this order: its own blocking scripts, a leader's journal that's
+  missing or damaged, a script that blocks the leader or is running there, changes that no tried
+  script can make, and late arrivals that would run.
+- A leader that's only `stranded`, has a late arrival or is between two scripts can be followed.
+- A follower's `stranded` change is held if the leader lacks it too, and else refused as one that no
+  tried script can make. `--ahead` then names the originals that are needed.
+- A `held` line is only printed for a stop that was reached. So there's none for a change past
+  `--to`, or for a repeat script that's still waiting for a change.
+- Apart from its `follows` row, the table ignores leaders. A held script shows as it would without.
