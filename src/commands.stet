@@ -4,8 +4,8 @@ import printf
 import ./comparison { Column }
 import ./execute
 import ./folder { Folder }
-import ./history { History, Step }
-import ./journal { Environment }
+import ./history { Environment, Event, History, Step }
+import ./journal
 import ./plan { Scope }
 import ./resolution { Verdict }
 import ./runner { Runner }
@@ -128,9 +128,29 @@ pub fn resolve(
   for blocker in plan.blockers(folder, log.past) { say("still blocked: {blocker.message()}") }
 }
 
+// Gives the environment this leader in place of any other, or none.
+pub fn follow(journals: Path, environment: Environment, leader: Environment?) {
+  // It records just that, in the follower's journal, and runs nothing.
+  claim before journal.Journal.record(log, event) {
+    log.environment == environment and event == :follows(leader)
+  }
+
+  claim journal.Journal.record.calls.size <= 1
+  claim if succeeds { journal.Journal.record returned _ }
+  claim never uses programs
+
+  // A mistyped leader is refused now, and not at the next `apply`.
+  if leader is some(name) { _ = journal.load(journals, name, wait: 0s) }
+
+  var log = journal.open(journals, environment)
+  event = Event.follows(leader)
+  log.record(event)
+  say(event.text(environment))
+}
+
 pub fn show_history(journals: Path, environment: Environment) {
   for entry in journal.load(journals, environment, wait: 0s).contents.entries {
-    say("{entry.at}  {entry.event.text()}")
+    say("{entry.at}  {entry.event.text(environment)}")
   }
 }
 

@@ -2,6 +2,13 @@
 import ./folder { Change, Numbers, Source, are_apart }
 import ./names { Number, Span }
 
+// An environment's name is also part of a file's name.
+pub type Environment = Text where is_environment(it), "may have only letters, digits, - and _"
+
+fn is_environment(name: Str) -> Bool {
+  name.size > 0 and name.bytes.all(byte => byte.is_letter() or byte.is_digit() or byte is '-' | '_')
+}
+
 // One run of one script.
 pub type Step = apply(Change) | undo(Span, Source) | repeat(Source)
 
@@ -28,6 +35,7 @@ pub type Event =
   | finished                   // The runner succeeded.
   | failed(reason: Text)       // It didn't, so the step stays unfinished.
   | not_started(reason: Text)  // It couldn't be started, so nothing ran.
+  | follows(Environment?)      // It has a new leader, or none.
   // The rest are a person's resolutions. The first two are about the unfinished step.
   | marked_done
   | marked_not_done
@@ -38,13 +46,15 @@ pub type Event =
   | told_apart(was: Change, now: Change)  // They only have the same text.
   | swapped(was: Change, now: Change)     // The same change, under a number that another had.
 
-pub fn Event.text(self) -> Text {
+pub fn Event.text(self, environment: Str) -> Text {
   match self {
     :created => "created"
     :started(step) => step.text()
     :finished => "  finished"
     :failed(reason) => "  failed: {reason}"
     :not_started(reason) => "  didn't start: {reason}"
+    :follows(some(leader)) => "{environment} follows {leader}"
+    :follows(none) => "{environment} follows nothing"
     :marked_done => "  resolved as done"
     :marked_not_done => "  resolved as not done"
     :edit_accepted(_, source) => "accepted the edit of {source.file}"
@@ -96,6 +106,7 @@ pub type History {
   pub readonly numbers: Set<Number> = Set(),       // The changes that those scripts made.
   pub readonly repeated: Map<Text, Text> = Map(),  // The checksum in effect for each repeat script.
   pub readonly unfinished: Step? = none,
+  pub readonly leader: Environment? = none,
 }
   // No change is ever in effect twice.
   claim every later in 0..@applied.size {
@@ -206,9 +217,17 @@ pub fn History.record(edit self, event: Event) {
 
   claim if event is :failed(_) { @unfinished == old @unfinished }
 
+  // The leader can be changed at any time, and that changes nothing else. No other event changes
+  // it.
+  claim if event is :follows(leader) {
+    succeeds and identical(self, History { ..old self, leader })
+  } else {
+    @leader == old @leader
+  }
+
   // A step stays unfinished until it ends or is resolved, and nothing else is resolved meanwhile.
-  claim if succeeds and event is not :started(_) | :failed(_) { @unfinished is none }
-  claim if succeeds {
+  claim if succeeds and event is not :started(_) | :failed(_) | :follows(_) { @unfinished is none }
+  claim if succeeds and event is not :follows(_) {
     (old @unfinished is not none)
       == (event is :finished | :failed(_) | :not_started(_) | :marked_done | :marked_not_done)
   }
@@ -242,6 +261,7 @@ pub fn History.record(edit self, event: Event) {
     :finished | :marked_done => @finish()
     :failed(_) => if @unfinished is none { fail Impossible {} }
     :not_started(_) | :marked_not_done => if @unfinished.take() is none { fail Impossible {} }
+    :follows(leader) => @leader = leader
     :edit_accepted(span, source) => {
       at = @position_to_resolve(span)
       @applied[at].accept(source)

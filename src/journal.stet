@@ -1,14 +1,7 @@
 // An environment's journal: a file that only grows, with one line of JSON for each event.
 import io
 import json { Json }
-import ./history { Event, History }
-
-// An environment's name is also part of a file's name.
-pub type Environment = Text where is_environment(it), "may have only letters, digits, - and _"
-
-fn is_environment(name: Str) -> Bool {
-  name.size > 0 and name.bytes.all(byte => byte.is_letter() or byte.is_digit() or byte is '-' | '_')
-}
+import ./history { Environment, Event, History }
 
 pub data Entry { at: Moment, event: Event }
 

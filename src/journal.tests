@@ -45,6 +45,11 @@ test "a journal that lost its beginning isn't taken for a fresh one" {
   expect parse("a", each("", "{started}\n")) fails Unusable.damaged("a", 1, _)
 }
 
+test "a leader's name can't lead out of the folder of journals" {
+  line = line_for(:follows("staging")).replace("staging", each("../staging", ""))
+  expect parse("a", "{created}\n{line}") fails Unusable.damaged("a", 2, _)
+}
+
 test "a merge that applies a change twice is refused" {
   text = [created, started, finished, started, finished].join("\n")
   expect parse("a", text) fails Unusable.damaged("a", 4, "it contradicts the lines before it")
@@ -79,6 +84,7 @@ fn every_kind(file: Text, reason: Text, low: Number) -> List<Event> {
     :finished,
     :started(:apply(two)),
     :failed(reason),
+    :follows("staging"),
     :marked_done,
     :started(:apply(both)),
     :not_started(reason),
@@ -92,6 +98,7 @@ fn every_kind(file: Text, reason: Text, low: Number) -> List<Event> {
     :edit_accepted(both.span(), two.source),
     :removal_accepted(both.span()),
     :withdrawn(two.span()),
+    :follows(none),
     :started(:repeat(one.source)),
     :finished,
   ]

@@ -5,7 +5,8 @@ import system
 import ./commands
 import ./execute
 import ./folder
-import ./journal { Environment }
+import ./history { Environment }
+import ./journal
 import ./names { Number }
 import ./plan
 import ./resolution { Verdict }
@@ -18,7 +19,7 @@ claim never uses execute.run_step except [execute.run_all]
 claim never uses execute.run_all except [commands.apply, commands.undo]
 
 // Nor does any other code add an event to a journal.
-claim never uses journal.Journal.record except [execute.run_step, commands.resolve]
+claim never uses journal.Journal.record except [execute.run_step, commands.resolve, commands.follow]
 
 claim never uses files except [
   files.read,
@@ -45,6 +46,8 @@ type Command =
   | plan_undo(environment: Environment, PlanUndo)  // show what undo would run
   | undo(environment: Environment, Undo)  // undo the latest scripts
   | resolve(environment: Environment, file: Text, Resolve)  // settle a blocking script
+  | follow(environment: Environment, leader: Environment)  // run only what the leader has tried
+  | unfollow(environment: Environment)  // stop following a leader
   | history(environment: Environment)  // show all that has happened, in order
 
 data Plan {
@@ -134,6 +137,14 @@ fn run(options: Options) {
     }
     :resolve(environment, file, given) =>
       commands.resolve(scripts, journals, environment, file, given.verdict)
+    :follow(environment, leader) => {
+      if leader == environment {
+        fail cli.invalid("runonce", "an environment can't follow itself")
+      }
+
+      commands.follow(journals, environment, leader)
+    }
+    :unfollow(environment) => commands.follow(journals, environment, none)
     :history(environment) => commands.show_history(journals, environment)
   }
 }

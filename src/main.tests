@@ -735,3 +735,62 @@ test "originals may be listed in a comment that's closed" {
     expect run_command("plan staging") == prints(["apply 1-3_all.sql", "apply 4-5_more.xml"])
   })
 }
+
+// The same as `with_staging`, and production follows staging.
+fn with_follower(files: [Str], scene: fn()) {
+  with_staging(files, () => {
+    expect run_command("init production").exit_code == 0
+    expect run_command("follow production staging") == prints(["production follows staging"])
+    scene()
+  })
+}
+
+fn history_of(environment: Str) -> List<Text> {
+  run_command("history {environment}").stdout.lines().map(line => line.cut(' ').1?.trim() else "")
+}
+
+test "following is kept in the follower's journal, and runs nothing" {
+  with_follower(["1_a"], () => {
+    _ = run_command("init demo")
+    expect run_command("follow production demo") == prints(["production follows demo"])
+    expect run_command("unfollow production") == prints(["production follows nothing"])
+    expect history_of("production") == [
+      "created",
+      "production follows staging",
+      "production follows demo",
+      "production follows nothing",
+    ]
+
+    expect history_of("staging") == ["created"] and ran() == []
+  })
+}
+
+test "an environment can't follow itself, and both need a journal" {
+  with_follower([], () => {
+    no_journal = "typo has no journal. If it's a new environment, run: runonce init typo"
+    (command, message): (Str, Str) = each(
+      ("follow production typo", no_journal),
+      ("follow typo staging", no_journal),
+      ("unfollow typo", no_journal),
+      ("follow production production", "an environment can't follow itself (see --help)"),
+    )
+
+    expect run_command(command) == stops(2, message)
+    expect history_of("production") == ["created", "production follows staging"]
+    expect read_file("journals/typo.journal") is none
+  })
+}
+
+test "a blocked environment can follow and be followed, and stays blocked" {
+  with_staging(["1_a"], () => {
+    _ = run_command("init production")
+    Exec.register_once("db", Script { code: 1 })
+    expect apply().exit_code == 3
+    expect run_command("follow production staging") == prints(["production follows staging"])
+    expect run_command("follow staging production") == prints(["staging follows production"])
+    expect run_command("unfollow staging") == prints(["staging follows nothing"])
+    expect apply() == blocked("1_a is half-finished")
+    expect resolve("1_a", "done") == prints(["resolved 1_a"])
+    expect apply() == prints(["nothing to do"])
+  })
+}
