@@ -39,6 +39,10 @@ pub fn render(scripts: Folder, columns: [Column]) -> Text {
   lines.push([])
   lines.push(["changes made"] + columns.map(column => progress(scripts, column.past)))
   lines.push(["state"] + cells.map(by_row => copy summary(by_row.values())))
+  if columns.any(column => column.past.leader is not none) {
+    lines.push(["follows"] + columns.map(column => "{column.past.leader else "-"}"))
+  }
+
   unicode.format_table(lines, [])
 }
 

@@ -57,6 +57,24 @@ test "the table shows what blocks each environment, even if it's not in the fold
     """
 }
 
+test "a last row gives the leaders, if any environment in the table has one" {
+  scripts = folder_of(["1_a"])
+  var past = History.new()
+  past.record(:follows("staging"))
+  expect render(scripts, [column("production", past), column("staging", History.new())]) == """
+    script        production  staging
+    1_a           pending     pending
+
+    changes made  0 of 1      0 of 1
+    state         behind      behind
+    follows       staging     -
+
+    """
+
+  past.record(:follows(none))
+  expect render(scripts, [column("production", past)]).ends_with("state         behind\n")
+}
+
 test "a half-finished undo or repeat script shows in its own row" {
   entries: [Str] = ["1_a", "1_a.undo", "views.repeat"]
   scripts = folder_of(entries)

@@ -178,6 +178,17 @@ test "init and resolve happen completely or not at all" {
   })
 }
 
+test "so do follow and unfollow" {
+  with_staging(() => {
+    for command in ["init production", "init demo", "follow production demo"] {
+      expect run_command(command).exit_code == 0
+    }
+
+    command = each("follow production staging", "unfollow production")
+    check_all_or_nothing(command, reads: ["status"])
+  })
+}
+
 test "only one of two people resolves a script" {
   with_staging(() => {
     expect run_command(apply).exit_code == 0
