@@ -28,7 +28,7 @@ pub fn init(journals: Path, environment: Environment) {
 
 pub fn show_plan(script_folder: Path, journals: Path, environment: Environment, scope: Scope) {
   past = settled_history(journals, environment)
-  show_steps(plan.forward(scripts.load(script_folder), past, scope))
+  show_steps(plan.forward(scripts.load(script_folder), past, scope).steps)
 }
 
 pub fn apply(
@@ -40,8 +40,8 @@ pub fn apply(
 ) {
   // What's carried out is the plan for this scope, this folder and the journal that's held open.
   claim before execute.run_all(log, steps, _, _) {
-    any plan.forward(folder, past, asked) returned planned {
-      planned == steps
+    any plan.forward(folder, past, asked, _) returned planned {
+      planned.steps == steps
         and asked == scope
         and is_read_from(folder, script_folder)
         and identical(past, log.past)
@@ -57,7 +57,7 @@ pub fn apply(
   claim if succeeds { execute.run_all returned _ }
 
   var log = journal.open(journals, environment)
-  steps = plan.forward(scripts.load(script_folder), log.past, scope)
+  steps = plan.forward(scripts.load(script_folder), log.past, scope).steps
   if steps.is_empty() { say("nothing to do") }
   execute.run_all(edit log, steps, script_folder, runner)
 }

@@ -124,10 +124,10 @@ fn each_folder() -> Folder {
 test "the state is what a full apply would do, even after the list of originals has changed" {
   var past = History.new()
   scope = plan.Scope { allows_late: true }
-  fixtures.run_all(edit past, plan.forward(each_folder(), past, scope))
+  fixtures.run_all(edit past, plan.forward(each_folder(), past, scope).steps)
   scripts = each_folder()
   loop {
-    steps: List<Step>? = plan.forward(scripts, past, scope) catch _ { none }
+    steps: List<Step>? = plan.forward(scripts, past, scope).steps catch _ { none }
     state = if steps is none { "blocked" } else if steps == [] { "up to date" } else { "behind" }
     expect render(scripts, [column("a", past)]).ends_with("  {state}\n")
 

@@ -19,7 +19,7 @@ pub fn run_all(edit past: History, steps: [Step]) {
 // The history of an environment that has had a full `apply` of this folder.
 pub fn history_after(entries: [Str]) -> History {
   var past = History.new()
-  steps = plan.forward(folder_of(entries), past, plan.Scope {})
+  steps = plan.forward(folder_of(entries), past, plan.Scope {}).steps
   run_all(edit past, steps)
   past
 }

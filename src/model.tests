@@ -352,7 +352,10 @@ fn act(edit model: Model, edit past: History, action: Action) {
     }
     :revise_views => model.views = 1 - model.views
     :apply(last, allows_late, fails_at) => {
-      steps: List<Step>? = plan.forward(scripts, past, Scope { last, allows_late }) catch _ { none }
+      steps: List<Step>? = plan.forward(scripts, past, Scope { last, allows_late }).steps catch _ {
+        none
+      }
+
       runs = model.apply(last, allows_late)
       run_both(edit model, edit past, runs, steps, fails_at)
     }

@@ -1,5 +1,6 @@
 // Compares the folder with an environment's history, and decides what to run.
 import ./folder { Change, Folder, Source, are_apart, are_in_order }
+import ./following { Leader }
 import ./history { Applied, History, Step }
 import ./names { Number }
 
@@ -50,10 +51,15 @@ spec fn is_renumbering(scripts: Folder, past: History, was: Change, now: Change)
 const how_to_resolve: Text =
   "check the environment, and then run: runonce resolve ENVIRONMENT FILE --as done|not-done"
 
+fn how_to_go_ahead(leader: Str) -> Text { "to ignore {leader} this once, pass --ahead" }
+
 pub type Refusal =
   | blocked(List<Blocker>)
   | late(files: List<Text>)
   | stranded(consolidated: Text, missing: List<Number>)
+  | leader_blocked(leader: Text, found: List<Blocker>)
+  | leader_running(leader: Text, file: Text)
+  | untried(leader: Text, numbers: List<Number>)
   | too_few(applied: Size)
   | no_undo(file: Text)
 
@@ -67,6 +73,12 @@ pub fn Refusal.lines(self) -> List<Text> {
       "{consolidated} can only run whole, and these of its originals are needed but aren't in the "
         + "folder: {missing.map(number => "{number}").join(", ")}",
     ]
+    :leader_blocked(leader, found) =>
+      found.map(blocker => "{leader} is blocked: {blocker.message()}") + [how_to_go_ahead(leader)]
+    :leader_running(leader, file) => ["{leader} is running {file}", how_to_go_ahead(leader)]
+    :untried(leader, numbers) => numbers.map(
+      number => "change {number} can't be made here by a script that was tried in {leader}"
+    ) + [how_to_go_ahead(leader)]
     :too_few(applied) => ["that would undo more scripts than are applied ({applied})"]
     :no_undo(file) => ["{file} has no undo script, so nothing was undone"]
   }
@@ -215,9 +227,25 @@ fn refuse_if_blocked(scripts: Folder, past: History) {
   if not found.is_empty() { fail Refusal.blocked(found) }
 }
 
+// What a leader has tried is in doubt while a script blocks it or is running there.
+fn refuse_if_untrusted(scripts: Folder, leader: Leader) {
+  if leader.is_in_use and leader.past.unfinished is some(step) {
+    fail Refusal.leader_running(leader.environment, step.source().file)
+  }
+
+  found = blockers(scripts, leader.past)
+  if not found.is_empty() { fail Refusal.leader_blocked(leader.environment, found) }
+}
+
 // Returns the scripts that bring the environment up to change `last`, in order. A consolidated
 // script comes before its originals, so it's chosen in their place wherever it can be.
-pub fn pending_changes(scripts: Folder, past: History, last: Number) -> List<Change> {
+// A follower only chooses among those that its leader has tried.
+pub fn pending_changes(
+  scripts: Folder,
+  past: History,
+  last: Int,
+  leader: Leader? = none,
+) -> List<Change> {
   claim every change in result {
     any _, each in scripts.changes { each == change }
   }
@@ -240,6 +268,7 @@ pub fn pending_changes(scripts: Folder, past: History, last: Number) -> List<Cha
       every number in each.numbers { made.has(number) and not past.numbers.has(number) }
     }
 
+    if leader is some(followed) and not followed.has_tried(change) { continue }
     if change.span().last <= last and not change.numbers.any(number => made.has(number)) {
       made.extend(change.numbers)
       chosen.push(change)
@@ -269,6 +298,9 @@ pub fn is_late(change: Change, highest_applied: Number?) -> Bool {
 // How far an `apply` may go.
 pub data Scope { last: Number = Int.max_value(), allows_late: Bool = false }
 
+// What an `apply` runs, and where a follower stops because its leader hasn't tried what comes next.
+pub data Plan { steps: List<Step>, held_change: Number?, held_repeat: Source? }
+
 spec fn is_planned(number: Number, steps: [Step]) -> Bool {
   any step in steps { step is :apply(change) and change.numbers.has(number) }
 }
@@ -284,7 +316,7 @@ pub spec fn is_another_change(scripts: Folder, applied: Applied, change: Change)
     }
 }
 
-pub fn forward(scripts: Folder, past: History, scope: Scope) -> List<Step> {
+pub fn forward(scripts: Folder, past: History, scope: Scope, leader: Leader? = none) -> Plan {
   claim if succeeds {
     is_settled(scripts, past) and is_none_renumbered(scripts, past)
   }
@@ -293,7 +325,7 @@ pub fn forward(scripts: Folder, past: History, scope: Scope) -> List<Step> {
 
   // No script runs where any of its changes was made, by an earlier run or earlier in this one.
   claim if succeeds {
-    every step in result {
+    every step in result.steps {
       if step is :apply(change) {
         every applied in past.applied { are_apart(applied.change, change) }
       }
@@ -301,9 +333,9 @@ pub fn forward(scripts: Folder, past: History, scope: Scope) -> List<Step> {
   }
 
   claim if succeeds {
-    every later in 0..result.size {
+    every later in 0..result.steps.size {
       every earlier in 0..later {
-        if result[earlier] is :apply(one) and result[later] is :apply(other) {
+        if result.steps[earlier] is :apply(one) and result.steps[later] is :apply(other) {
           are_apart(one, other)
         }
       }
@@ -312,7 +344,7 @@ pub fn forward(scripts: Folder, past: History, scope: Scope) -> List<Step> {
 
   // A new number never makes an applied text run again.
   claim if succeeds {
-    every step in result {
+    every step in result.steps {
       if step is :apply(change) and not change.span().is_consolidated() {
         every applied in past.applied { is_another_change(scripts, applied, change) }
       }
@@ -321,7 +353,7 @@ pub fn forward(scripts: Folder, past: History, scope: Scope) -> List<Step> {
 
   // It only has the folder's changes up to the last one asked for, and repeat scripts that are due.
   claim if succeeds {
-    every step in result {
+    every step in result.steps {
       match step {
         :apply(change) =>
           scripts.changes.get(change.span()) == change and change.span().last <= scope.last
@@ -334,9 +366,9 @@ pub fn forward(scripts: Folder, past: History, scope: Scope) -> List<Step> {
 
   // The changes are in the order of their numbers.
   claim if succeeds {
-    every later in 0..result.size {
+    every later in 0..result.steps.size {
       every earlier in 0..later {
-        if result[earlier] is :apply(one) and result[later] is :apply(other) {
+        if result.steps[earlier] is :apply(one) and result.steps[later] is :apply(other) {
           one.span().first < other.span().first
         }
       }
@@ -345,51 +377,93 @@ pub fn forward(scripts: Folder, past: History, scope: Scope) -> List<Step> {
 
   // A late arrival has to be allowed.
   claim if succeeds and not scope.allows_late {
-    every step in result {
+    every step in result.steps {
       if step is :apply(change) {
         every number in past.numbers { number <= change.span().first }
       }
     }
   }
 
-  // No repeat script runs before a change, whether that's in this plan or left for later.
+  // No repeat script runs before a change, whether that's in this plan or left for later, unless
+  // the leader lacks that change too.
   claim if succeeds {
-    every at, step in result {
+    every at, step in result.steps {
       if step is :repeat(_) {
         every _, change in scripts.changes {
           every number in change.numbers {
-            past.numbers.has(number) or is_planned(number, result[..at])
+            past.numbers.has(number)
+              or is_planned(number, result.steps[..at])
+              or leader is some(followed) and not followed.past.numbers.has(number)
           }
         }
       }
     }
   }
 
-  // No change that was asked for is left out.
+  // No change that was asked for is left out, unless the plan is held at it or before it.
   claim if succeeds {
     every _, change in scripts.changes {
       every number in change.numbers {
-        if number <= scope.last { past.numbers.has(number) or is_planned(number, result) }
+        if number <= scope.last {
+          past.numbers.has(number)
+            or is_planned(number, result.steps)
+            or result.held_change is some(held) and held <= number
+        }
       }
     }
   }
 
-  // A full run has each repeat script whose text isn't the one in effect.
-  claim if succeeds and scope.last == Int.max_value() {
+  // A full run that isn't held has each repeat script whose text isn't the one in effect.
+  claim if succeeds
+      and scope.last == Int.max_value()
+      and result.held_change is none
+      and result.held_repeat is none {
     every source in scripts.repeats {
-      if past.repeated.get(source.file) != source.checksum { result.has(:repeat(source)) }
+      if past.repeated.get(source.file) != source.checksum { result.steps.has(:repeat(source)) }
     }
   }
 
+  // Only a follower is ever held.
+  claim if succeeds and leader is none { result.held_change is none and result.held_repeat is none }
+
   refuse_if_blocked(scripts, past)
-  changes = pending_changes(scripts, past, scope.last)
+  if leader is some(followed) { refuse_if_untrusted(scripts, followed) }
+
+  held_change = first_held(scripts, past, scope.last, leader)
+  last = if held_change is some(held) { held - 1 } else { scope.last }
+  changes = pending_changes(scripts, past, last, leader)
   left = lacking(scripts, past, changes)
-  refuse_if_stranded(scripts, left.filter(number => number <= scope.last))
+  unmade = left.filter(number => number <= last)
+  match leader {
+    some(followed) => refuse_if_untried(followed, unmade)
+    none => refuse_if_stranded(scripts, unmade)
+  }
+
   if not scope.allows_late { refuse_if_late(changes, past) }
 
-  // Repeat scripts are written for the latest state, so they wait until no change remains.
-  repeats = scripts.repeats.filter(source => left.is_empty() and is_due(source, past))
-  changes.map(change => Step.apply(change)) + repeats.map(source => Step.repeat(source))
+  // Repeat scripts are written for the latest state, so they wait until no change remains. For a
+  // follower, that's the state in which its leader tried them.
+  has_caught_up = left.all(number => is_lacking_in(leader, number))
+  due = scripts.repeats.filter(source => has_caught_up and is_due(source, past))
+  stop = due.find_where(
+    source => leader is some(followed) and not followed.has_tried_repeat(source)
+  ) else due.size
+
+  steps = changes.map(change => Step.apply(change)) + due[..stop].map(source => Step.repeat(source))
+  Plan { steps, held_change, held_repeat: due.get(stop) }
+}
+
+// Returns the first change up to `last` that both the follower and its leader lack.
+fn first_held(scripts: Folder, past: History, last: Number, leader: Leader?) -> Number? {
+  scripts.outermost.keys()
+    .filter(
+      number => is_lacking_in(leader, number) and number <= last and not past.numbers.has(number)
+    )
+    .min()
+}
+
+fn is_lacking_in(leader: Leader?, number: Number) -> Bool {
+  leader is some(followed) and not followed.past.numbers.has(number)
 }
 
 pub fn is_due(source: Source, past: History) -> Bool {
@@ -403,6 +477,11 @@ fn refuse_if_stranded(scripts: Folder, numbers: [Number]) {
   span = scripts.outermost[numbers.first() else return]
   missing = numbers.filter(number => scripts.outermost[number] == span)
   fail Refusal.stranded(scripts.changes[span].source.file, missing)
+}
+
+// The leader has these changes, but not from any script that may run here.
+fn refuse_if_untried(leader: Leader, numbers: [Number]) {
+  if not numbers.is_empty() { fail Refusal.untried(leader.environment, numbers.sorted()) }
 }
 
 fn refuse_if_late(changes: [Change], past: History) {

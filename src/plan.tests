@@ -1,7 +1,7 @@
 import ./fixtures { apply_step, folder_of, history_after }
 
 fn planned(entries: [Str], past: History, last: Number = Int.max_value()) -> List<Text> {
-  forward(folder_of(entries), past, Scope { last }).map(step => step.source().file)
+  forward(folder_of(entries), past, Scope { last }).steps.map(step => step.source().file)
 }
 
 test "only what remains is planned" {
@@ -41,7 +41,7 @@ test "a late arrival is refused, along with all that follows it" {
   past = history_after(["1_a", "3_c"])
   entries: [Str] = ["0_z", "1_a", "2_b", "3_c", "4_d"]
   expect planned(entries, past) fails Refusal.late(["0_z", "2_b"])
-  expect forward(folder_of(entries), past, Scope { allows_late: true })
+  expect forward(folder_of(entries), past, Scope { allows_late: true }).steps
     == [apply_step("0_z"), apply_step("2_b"), apply_step("4_d")]
 }
 

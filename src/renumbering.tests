@@ -103,7 +103,9 @@ fn World.act(edit self, action: Action) {
     :delete(script) => _ = @numbers.swap_remove(script)
     :consolidate(last) => @consolidated_to = last
     :apply(last) => {
-      steps = plan.forward(@folder(), @past, Scope { last, allows_late: true }) catch _ { return }
+      steps = plan.forward(@folder(), @past, Scope { last, allows_late: true }).steps catch _ {
+        return
+      }
 
       // No text can show a renumbering where the consolidated script itself ran.
       if steps.any(step => step is :apply(change) and change.span().is_consolidated()) { return }

@@ -4,7 +4,7 @@ import ./fixtures { apply_step, folder_of, history_after }
 fn plan_after(entries: [Str], edit past: History, file: Str, verdict: Verdict) -> List<Text> {
   scripts = folder_of(entries)
   past.record(event_for(scripts, past, file, verdict))
-  plan.forward(scripts, past, plan.Scope {}).map(step => step.source().file)
+  plan.forward(scripts, past, plan.Scope {}).steps.map(step => step.source().file)
 }
 
 test "a script runs again only if it's resolved as not done" {
