@@ -4,9 +4,10 @@ import printf
 import ./comparison { Column }
 import ./execute
 import ./folder { Folder }
+import ./following { Leader }
 import ./history { Environment, Event, History, Step }
 import ./journal
-import ./plan { Scope }
+import ./plan { Plan, Scope }
 import ./resolution { Verdict }
 import ./runner { Runner }
 import ./scripts
@@ -26,9 +27,19 @@ pub fn init(journals: Path, environment: Environment) {
   say("created a journal for {environment}")
 }
 
-pub fn show_plan(script_folder: Path, journals: Path, environment: Environment, scope: Scope) {
+pub fn show_plan(
+  script_folder: Path,
+  journals: Path,
+  environment: Environment,
+  scope: Scope,
+  is_ahead: Bool,
+) {
   past = settled_history(journals, environment)
-  show_steps(plan.forward(scripts.load(script_folder), past, scope).steps)
+  folder = scripts.load(script_folder)
+  leader = if is_ahead { none } else { read_leader(journals, folder, past) }
+  planned = plan.forward(folder, past, scope, leader)
+  show_steps(planned.steps)
+  if leader is some(followed) { show_holds(planned, followed.environment) }
 }
 
 pub fn apply(
@@ -36,6 +47,7 @@ pub fn apply(
   journals: Path,
   environment: Environment,
   scope: Scope,
+  is_ahead: Bool,
   runner: Runner,
 ) {
   // What's carried out is the plan for this scope, this folder and the journal that's held open.
@@ -57,9 +69,12 @@ pub fn apply(
   claim if succeeds { execute.run_all returned _ }
 
   var log = journal.open(journals, environment)
-  steps = plan.forward(scripts.load(script_folder), log.past, scope).steps
-  if steps.is_empty() { say("nothing to do") }
-  execute.run_all(edit log, steps, script_folder, runner)
+  folder = scripts.load(script_folder)
+  leader = if is_ahead { none } else { read_leader(journals, folder, log.past) }
+  planned = plan.forward(folder, log.past, scope, leader)
+  if planned.steps.is_empty() { say("nothing to do") }
+  execute.run_all(edit log, planned.steps, script_folder, runner)
+  if leader is some(followed) { show_holds(planned, followed.environment) }
 }
 
 pub fn show_undo(script_folder: Path, journals: Path, environment: Environment, count: Size) {
@@ -173,6 +188,21 @@ spec fn is_read_from(folder: Folder, script_folder: Path) -> Bool {
 // Waits for any run to end, since its current script would look half-finished.
 fn settled_history(journals: Path, environment: Environment) -> History {
   journal.load(journals, environment, wait: forever).contents.past
+}
+
+// It never waits for the leader and keeps no lock on it, since that may be following this one.
+fn read_leader(journals: Path, folder: Folder, past: History) -> Leader? {
+  environment = try past.leader
+
+  // The follower's own blocking scripts come first, even if the leader's journal can't be read.
+  plan.refuse_if_blocked(folder, past)
+  snapshot = journal.load(journals, environment, wait: 0s)
+  Leader(environment, snapshot.contents.past, snapshot.is_in_use)
+}
+
+fn show_holds(planned: Plan, leader: Str) {
+  if planned.held_change is some(number) { say("held change {number}: not tried in {leader}") }
+  if planned.held_repeat is some(source) { say("held {source.file}: not tried in {leader}") }
 }
 
 fn show_steps(steps: [Step]) {

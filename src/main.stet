@@ -53,6 +53,7 @@ type Command =
 data Plan {
   to: Number?,       // stop after this change
   allow_late: Bool,  // include scripts numbered below one that was already applied
+  ahead: Bool,       // ignore the leader this once
 }
 
 // What's left of the command line once the environment and the options are taken out. That includes
@@ -66,6 +67,7 @@ data Apply {
   run: cli.Setting?,  // run each script as PROGRAM ARGUMENTS... SCRIPT (required)
   to: Number?,        // stop after this change
   allow_late: Bool,   // include scripts numbered below one that was already applied
+  ahead: Bool,        // ignore the leader this once
 }
 
 type Count = Size where it > 0
@@ -123,11 +125,14 @@ fn run(options: Options) {
     :list => commands.list(scripts)
     :init(environment) => commands.init(journals, environment)
     :status(environments) => commands.show_status(scripts, journals, environments)
-    :plan(environment, given) =>
-      commands.show_plan(scripts, journals, environment, scope_of(given.to, given.allow_late))
+    :plan(environment, given) => {
+      scope = scope_of(given.to, given.allow_late)
+      commands.show_plan(scripts, journals, environment, scope, given.ahead)
+    }
     :apply(environment, given) => {
       runner = runner_of(given.run?.setting(), given.words)
-      commands.apply(scripts, journals, environment, scope_of(given.to, given.allow_late), runner)
+      scope = scope_of(given.to, given.allow_late)
+      commands.apply(scripts, journals, environment, scope, given.ahead, runner)
     }
     :plan_undo(environment, given) =>
       commands.show_undo(scripts, journals, environment, given.count)

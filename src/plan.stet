@@ -216,7 +216,7 @@ spec fn is_untouched(scripts: Folder, past: History) -> Bool {
   }
 }
 
-fn refuse_if_blocked(scripts: Folder, past: History) {
+pub fn refuse_if_blocked(scripts: Folder, past: History) {
   claim if succeeds {
     is_settled(scripts, past) and is_none_renumbered(scripts, past)
   }
