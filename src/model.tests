@@ -2,6 +2,7 @@
 // folder and changes an environment at random. The model calls none of the program's code.
 import ./comparison { Column }
 import ./fixtures { folder_of }
+import ./following { Leader }
 import ./history { History, Step }
 import ./plan { Scope }
 import ./resolution
@@ -129,6 +130,50 @@ fn Model.apply(self, last: Int, allows_late: Bool) -> List<Run>? {
 
   if is_complete and @views_ran != @views { runs.push(:views(@views)) }
   runs
+}
+
+data Followed { runs: List<Run> = [], held_change: Int? = none, holds_views: Bool = false }
+
+// The same as `apply`, for an environment that follows `leader`.
+fn Model.follow(self, leader: Model, last: Int, allows_late: Bool) -> Followed? {
+  if @is_blocked() or leader.is_blocked() { return none }
+
+  var followed = Followed {}, made = @made(), wanted = List<Int>()
+  in_folder = [1, 2, 3, 4, 5].filter(n => @present.keys().any(script => script.makes.has(n)))
+  for number in in_folder {
+    if made.has(number) or number > last { continue }
+    if not leader.made().has(number) {
+      followed.held_change = number
+      break
+    }
+
+    wanted.push(number)
+  }
+
+  tried = Script.all.filter(
+    script => leader.stack.any(ran => ran.script == script and @present.get(script) == ran.revision)
+  )
+
+  for number in wanted {
+    if made.has(number) { continue }
+    if not allows_late and @made().any(earlier => earlier > number) { return none }
+    script = try tried.first_where(
+      maker => maker.makes.has(number) and maker.makes.all(n => wanted.has(n) and not made.has(n))
+    )
+
+    followed.runs.push(:change(script, @present[script]))
+    made.extend(script.makes)
+  }
+
+  if @views_ran != @views and in_folder.all(n => made.has(n) or not leader.made().has(n)) {
+    if leader.views_ran == @views {
+      followed.runs.push(:views(@views))
+    } else {
+      followed.holds_views = true
+    }
+  }
+
+  followed
 }
 
 fn Model.undo(self, count: Int) -> List<Run>? {
@@ -412,4 +457,85 @@ test "every folder meets every environment as the model says" {
 // Each bit says whether one script is in the folder.
 fn scripts_in(bits: Int) -> Map<Script, Int> {
   Map.of(Script.all.filter(script => ((bits >> Int(script)) & 1) == 1), script => (script, 0))
+}
+
+// An environment, as the model and the program each know it.
+data Twin { model: Model, past: History }
+
+fn Twin.new(present: Map<Script, Int>) -> Twin {
+  Twin { model: Model { present }, past: History.new() }
+}
+
+fn Twin.act(edit self, action: Action) { act(edit @model, edit @past, action) }
+
+fn Twin.follow(edit self, leader: Twin, last: Small, allows_late: Bool, fails_at: Small?) {
+  scripts = folder_of(@model.entries().map(entry => entry[..]))
+  staging = Leader("staging", leader.past, is_in_use: false)
+  planned: plan.Plan? = plan.forward(scripts, @past, Scope { last, allows_late }, staging) catch _ {
+    none
+  }
+
+  expected = @model.follow(leader.model, last, allows_late)
+  if (planned, expected) is (some(one), some(other)) {
+    expect one.held_change == other.held_change
+    expect (one.held_repeat is not none) == other.holds_views
+  }
+
+  run_both(
+    edit @model,
+    edit @past,
+    expected.map(found => found.runs),
+    planned.map(found => found.steps),
+    fails_at,
+  )
+}
+
+// An `apply` in the follower ignores its leader if it's `ahead`.
+type Turn = leader(Action) | follower(Action) | ahead(last: Small) | catch_up(last: Small)
+
+test "a follower's plans match the model" (first: List<Script>, turns: List<Turn>) {
+  var leader = Twin(Map.of(first, script => (script, 0))), follower = Twin(leader.model.present)
+  for turn in turns {
+    match turn {
+      :follower(:apply(last, allows_late, fails_at)) =>
+        follower.follow(leader, last, allows_late, fails_at)
+      :follower(:undo(count, fails_at)) => follower.act(:undo(count, fails_at))
+      :follower(:resolve(is_done)) => follower.act(:resolve(is_done))
+      :follower(action) | :leader(action) => leader.act(action)
+      :ahead(last) => follower.act(:apply(last, true, none))
+      :catch_up(last) => {
+        // A blocked environment shows little, so this gets both past whatever blocks them.
+        while leader.model.is_blocked() { leader.act(:resolve(true)) }
+        while follower.model.is_blocked() { follower.act(:resolve(true)) }
+        leader.act(:apply(last, true, none))
+        follower.follow(leader, 5, true, none)
+      }
+    }
+
+    // The two share one folder.
+    follower.model.present = leader.model.present
+    follower.model.views = leader.model.views
+  }
+}
+
+// An environment that had a full `apply` of these scripts, before the folder got all the others.
+fn twin_after(bits: Int, views: Int) -> Twin {
+  var twin = Twin(scripts_in(bits))
+  twin.model.views = views
+  twin.act(:apply(5, true, none))
+  twin.model.present = scripts_in(127)
+  twin.model.views = 0
+  twin
+}
+
+test "every follower meets every leader as the model says" {
+  followers = List.filled_by(128, bits => twin_after(bits, views: 1))
+  (last, allows_late): (Small, Bool) = each((5, true), (3, false))
+  for bits in 0..128 {
+    leader = twin_after(bits, views: 0)
+    for twin in followers {
+      var follower = copy twin
+      follower.follow(leader, last, allows_late, none)
+    }
+  }
 }
