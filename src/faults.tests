@@ -8,9 +8,11 @@ import ./main as runonce
 port Database {
   begin(file: Str)
   end(file: Str)
+  try_out(file: Str)
 }
 
-shared type FakeDatabase { done: List<Text> = [], half_done: Text? = none }
+// This is staging's database. `tried` has the scripts that have finished in dev.
+shared type FakeDatabase { done: List<Text> = [], half_done: Text? = none, tried: List<Text> = [] }
 
 FakeDatabase is Database {
   fn begin(edit self, file: Str) {
@@ -23,6 +25,8 @@ FakeDatabase is Database {
     @half_done = none
     @done.push(file)
   }
+
+  fn try_out(edit self, file: Str) { @tried.push(file) }
 }
 
 with scenarios, Database = FakeDatabase {}
@@ -30,6 +34,12 @@ with scenarios, Database = FakeDatabase {}
 fn fake_runner() -> u8 {
   [path] = Env.args() else return 2
   file = path.trim_prefix("scripts/")
+  if Env.get("RUNONCE_ENVIRONMENT") == "dev" {
+    _ = tasks.sleep(10ms)
+    Database.try_out(file)
+    return 0
+  }
+
   Database.begin(file)
   _ = tasks.sleep(10ms)
   Database.end(file)
@@ -207,5 +217,65 @@ test "only one of two people resolves a renumbered script" {
     check_concurrent("resolve staging 3_b --as done", "resolve staging 3_b --as not-done", reads: [
       "status",
     ])
+  })
+}
+
+const apply_dev = "apply dev --run db"
+
+fn follow_dev() {
+  for command in ["init dev", "follow staging dev"] { expect run_command(command).exit_code == 0 }
+}
+
+test "whatever fails, a follower runs just what was tried, once, and says where it's held" {
+  with_staging(() => {
+    follow_dev()
+    expect run_command("{apply_dev} --to 1").exit_code == 0
+    consolidate()
+    result = simulate(() => run_command(apply))
+    if result.exit_code == 0 {
+      expect result.stdout.ends_with(
+        "held change 2: not tried in dev\nheld views.repeat: not tried in dev\n"
+      )
+    }
+
+    resolve_any_blocker()
+    expect run_command(apply).exit_code == 0
+    expect Database.done == ["1_a"]
+  })
+}
+
+test "whatever fails in the leader, its follower only runs what has finished there" {
+  with_staging(() => {
+    follow_dev()
+    _ = simulate(() => run_command(apply_dev))
+    _ = run_command(apply)
+    expect Database.done == Database.tried.first_items(Database.done.size)
+  })
+}
+
+test "two environments that follow each other never hang, or get ahead of what was tried" {
+  with_staging(() => {
+    follow_dev()
+    expect run_command("follow dev staging").exit_code == 0
+    commands = [apply, apply_dev, "{apply_dev} --ahead --to 1", apply, "plan dev", "plan staging"]
+    results = simulate(only: [], () => tasks.map_index(6, at => run_command(commands[at])))
+    for result in results {
+      expect result.exit_code == 0
+        or (result.exit_code == 1 and result.stderr.contains(" is running 1_a\n"))
+    }
+
+    expect run_command(apply).exit_code == 0
+    expect Database.done == ["1_a"] and Database.tried == ["1_a"]
+  })
+}
+
+test "follow takes its turn with an apply" {
+  with_staging(() => {
+    expect run_command("init dev").exit_code == 0
+    commands = [apply, "follow staging dev"]
+    results = simulate(only: [], () => tasks.map_index(2, at => run_command(commands[at])))
+    expect results.all(result => result.exit_code == 0)
+    expect Database.done == if results[0].stdout.contains("held") { [] } else { by_originals }
+    expect run_command("status staging").stdout.ends_with("follows       dev\n")
   })
 }

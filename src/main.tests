@@ -1,5 +1,6 @@
 // These tests run the real main on a simulated machine.
 import exec { Script }
+import tasks
 import server/scenarios {
   CommandResult, read_file, remove_file, run_command, start_command, wait, write_file,
 }
@@ -939,5 +940,53 @@ test "a follower doesn't even mend its leader's torn last line" {
     expect run_command("follow production staging").exit_code == 0
     expect plan_or_apply() == prints(["apply 1_a"])
     expect read_file("journals/staging.journal") == torn
+  })
+}
+
+test "a follower is refused at once while a script is running in its leader" {
+  with_follower(["1_a", "2_b"], () => {
+    _ = apply("--to 1")
+    Exec.register("slow", Script { steps: [:sleep(10s)] })
+    process = start_command("apply staging --run slow")
+    wait(1s)
+    expect run_command("follow production staging").exit_code == 0
+    expect plan_or_apply() == refuses_to_follow("staging", "staging is running 2_b")
+
+    process.signal(:kill)
+    expect process.wait_for_exit(1m) == 137
+    expect apply_production()
+      == refuses_to_follow("staging", "staging is blocked: 2_b is half-finished")
+    expect ran() == ["1_a", "2_b"]
+  })
+}
+
+test "a leader can be used while its follower's scripts run, and isn't read again" {
+  with_follower(["1_a", "2_b", "2_b.undo"], () => {
+    _ = apply()
+    Exec.register("slow", Script { steps: [:sleep(10s)] })
+    process = start_command("apply production --run slow")
+    wait(1s)
+    expect undo() == prints(["undo 2_b.undo"])
+    expect process.wait_for_exit(1m) == 0
+    expect ran() == ["1_a", "2_b", "1_a", "2_b.undo", "2_b"]
+  })
+}
+
+test "a follower reads its leader after it has waited for its own turn" {
+  with_follower(["1_a", "2_b", "2_b.undo"], () => {
+    _ = apply()
+    Exec.register("slow", Script { steps: [:sleep(10s)] })
+    first = start_command("apply production --run slow --to 1")
+    wait(1s)
+    (_, outcome) = tasks.all(
+      () => {
+        wait(1s)
+        expect undo() == prints(["undo 2_b.undo"])
+      },
+      () => plan_or_apply(),
+    )
+
+    expect outcome.stdout == "nothing to do\nheld change 2: not tried in staging\n"
+    expect first.wait_for_exit(1m) == 0
   })
 }

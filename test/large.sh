@@ -35,6 +35,18 @@ test "$("$PROGRAM" plan-undo old --count $count | tail -n 1)" = "undo 1_a.undo.s
 test "$("$PROGRAM" undo old --run sh --count 2 | tail -n 1)" = "undo $((count - 1))_a.undo.sh"
 test "$("$PROGRAM" plan old | wc -l)" -eq 2
 
+# A fresh follower takes the originals, as its leader did.
+"$PROGRAM" init follower
+"$PROGRAM" follow follower old
+"$PROGRAM" plan follower > planned
+test "$(grep -c '^apply [0-9]*_a.sh$' planned)" -eq $((count - 2))
+test "$(tail -n 1 planned)" = "held change $((count - 1)): not tried in old"
+test "$("$PROGRAM" apply follower --run sh --to 2 | wc -l)" -eq 2
+
+# It can't go on after a leader that ran the consolidated script.
+"$PROGRAM" follow follower fresh
+test "$("$PROGRAM" plan follower 2>&1 | grep -c ' tried in fresh$')" -eq $((count - 2))
+
 # Every script is renumbered, and they all have one text.
 mkdir moved
 awk -v count=$count 'BEGIN {

@@ -70,3 +70,18 @@ expect_lines staging.db one two three
 expect_exit 0 apply staging --run sh
 wait $!
 expect_lines staging.db one two three four
+
+# The leader isn't locked while a follower's script runs, so that script can change it.
+echo '"$PROGRAM" follow staging production' > scripts/5_five.sh
+expect_exit 0 apply staging --run true
+echo '"$PROGRAM" plan production 2> refusal; test $? = 1' > scripts/6_six.sh
+expect_exit 0 init production
+expect_exit 0 apply production --run true --to 4
+expect_exit 0 follow production staging
+expect_exit 0 apply production --run sh
+expect_lines out 'apply 5_five.sh' 'staging follows production' \
+  'held change 6: not tried in staging'
+
+# Nor does a follower wait for its leader, or script 6 would never end.
+expect_exit 0 apply staging --run sh --ahead
+grep -q 'staging is running 6_six.sh$' refusal
