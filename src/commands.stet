@@ -50,11 +50,13 @@ pub fn apply(
   is_ahead: Bool,
   runner: Runner,
 ) {
-  // What's carried out is the plan for this scope, this folder and the journal that's held open.
+  // What's carried out is the plan for this scope, this folder and the journal that's held open,
+  // and for the leader that this journal names.
   claim before execute.run_all(log, steps, _, _) {
-    any plan.forward(folder, past, asked, _) returned planned {
+    any plan.forward(folder, past, asked, leader) returned planned {
       planned.steps == steps
         and asked == scope
+        and if is_ahead { leader is none } else { is_leader_of(past, leader) }
         and is_read_from(folder, script_folder)
         and identical(past, log.past)
     }
@@ -67,6 +69,22 @@ pub fn apply(
   claim before scripts.load(_) { journal.open returned _ }
   claim execute.run_all.calls.size <= 1
   claim if succeeds { execute.run_all returned _ }
+
+  // It reads the leader once, after its own turn has come, and never waits for it or opens it to
+  // write.
+  claim journal.load.calls.size <= 1
+  claim before journal.load(from, _, wait) {
+    journal.open returned _ and identical(from, journals) and wait == 0s
+  }
+
+  claim before journal.open(_, opened) { opened == environment }
+
+  // It doesn't succeed without saying where it was held.
+  claim if succeeds {
+    after plan.forward(_, _, _, leader) returned planned {
+      if leader is some(followed) { has_said_holds(planned, followed.environment) }
+    }
+  }
 
   var log = journal.open(journals, environment)
   folder = scripts.load(script_folder)
@@ -183,6 +201,28 @@ spec fn is_read_from(folder: Folder, script_folder: Path) -> Bool {
   last scripts.load(from) returned loaded
     and identical(from, script_folder)
     and identical(loaded, folder)
+}
+
+// This is what was last read from the journal of the leader that `past` names, or none if it has
+// none.
+spec fn is_leader_of(past: History, leader: Leader?) -> Bool {
+  if leader is some(followed) {
+    past.leader == followed.environment
+      and last journal.load(_, environment, _) returned snapshot
+      and environment == followed.environment
+      and identical(snapshot.contents.past, followed.past)
+  } else {
+    past.leader is none
+  }
+}
+
+spec fn has_said_holds(planned: Plan, leader: Str) -> Bool {
+  (if planned.held_change is some(number) {
+    say("held change {number}: not tried in {leader}") called
+  })
+    and (if planned.held_repeat is some(source) {
+      say("held {source.file}: not tried in {leader}") called
+    })
 }
 
 // Waits for any run to end, since its current script would look half-finished.

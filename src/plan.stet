@@ -229,6 +229,12 @@ pub fn refuse_if_blocked(scripts: Folder, past: History) {
 
 // What a leader has tried is in doubt while a script blocks it or is running there.
 fn refuse_if_untrusted(scripts: Folder, leader: Leader) {
+  claim if succeeds {
+    is_settled(scripts, leader.past) and is_none_renumbered(scripts, leader.past)
+  }
+
+  claim if is_untouched(scripts, leader.past) { succeeds }
+
   if leader.is_in_use and leader.past.unfinished is some(step) {
     fail Refusal.leader_running(leader.environment, step.source().file)
   }
@@ -252,6 +258,9 @@ pub fn pending_changes(
 
   claim every change in result { change.span().last <= last }
   claim are_in_order(result)
+  claim if leader is some(followed) {
+    every change in result { followed.has_tried(change) }
+  }
 
   claim every change in result {
     every number in change.numbers { not past.numbers.has(number) }
@@ -286,6 +295,12 @@ pub fn lacking(scripts: Folder, past: History, chosen: [Change]) -> List<Number>
       or any change in chosen { change.numbers.has(number) }
   }
 
+  claim every number in result {
+    scripts.outermost.has(number)
+      and not past.numbers.has(number)
+      and every change in chosen { not change.numbers.has(number) }
+  }
+
   planned = Set.of(chosen.flat_map(change => change.numbers))
   scripts.outermost.keys()
     .filter(number => not past.numbers.has(number) and not planned.has(number))
@@ -303,6 +318,15 @@ pub data Plan { steps: List<Step>, held_change: Number?, held_repeat: Source? }
 
 spec fn is_planned(number: Number, steps: [Step]) -> Bool {
   any step in steps { step is :apply(change) and change.numbers.has(number) }
+}
+
+// The leader has that very script in effect, with that text.
+spec fn is_tried(step: Step, leader: History) -> Bool {
+  match step {
+    :apply(change) => following.is_in_effect(change.span(), change.source.checksum, leader)
+    :repeat(source) => leader.repeated.get(source.file) == source.checksum
+    :undo(_, _) => false
+  }
 }
 
 // The applied script has other text, or the folder still has it in its place, or someone has said
@@ -426,6 +450,63 @@ pub fn forward(scripts: Folder, past: History, scope: Scope, leader: Leader? = n
   // Only a follower is ever held.
   claim if succeeds and leader is none { result.held_change is none and result.held_repeat is none }
 
+  // A follower only runs what its leader has tried, and nothing while a script blocks that leader.
+  claim if succeeds and leader is some(followed) {
+    every step in result.steps { is_tried(step, followed.past) }
+  }
+
+  claim if succeeds and leader is some(followed) {
+    is_settled(scripts, followed.past) and is_none_renumbered(scripts, followed.past)
+  }
+
+  claim if leader is some(followed) and is_untouched(scripts, followed.past) {
+    not (fails Refusal.leader_blocked(_, _)) and not (fails Refusal.leader_running(_, _))
+  }
+
+  // It's held at the first change asked for that the leader lacks too, and later ones wait.
+  claim if succeeds and leader is some(followed) and result.held_change is some(held) {
+    scripts.outermost.has(held)
+      and held <= scope.last
+      and not past.numbers.has(held)
+      and not followed.past.numbers.has(held)
+  }
+
+  claim if succeeds and leader is some(followed) {
+    every number, _ in scripts.outermost {
+      if number <= scope.last
+          and not past.numbers.has(number)
+          and not followed.past.numbers.has(number) {
+        result.held_change is some(held) and held <= number
+      }
+    }
+  }
+
+  claim if succeeds and result.held_change is some(held) {
+    every step in result.steps {
+      if step is :apply(change) { change.span().last < held }
+    }
+  }
+
+  // It's only held at a repeat script that's due and isn't tried.
+  claim if succeeds and leader is some(followed) and result.held_repeat is some(source) {
+    scripts.repeats.has(source)
+      and past.repeated.get(source.file) != source.checksum
+      and not is_tried(:repeat(source), followed.past)
+  }
+
+  // Once it has its leader's changes, it runs each due repeat script, or is held at one.
+  claim if succeeds and leader is some(followed) and result.held_repeat is none {
+    if every number, _ in scripts.outermost {
+      if followed.past.numbers.has(number) {
+        past.numbers.has(number) or is_planned(number, result.steps)
+      }
+    } {
+      every source in scripts.repeats {
+        if past.repeated.get(source.file) != source.checksum { result.steps.has(:repeat(source)) }
+      }
+    }
+  }
+
   refuse_if_blocked(scripts, past)
   if leader is some(followed) { refuse_if_untrusted(scripts, followed) }
 
@@ -450,6 +531,7 @@ pub fn forward(scripts: Folder, past: History, scope: Scope, leader: Leader? = n
   ) else due.size
 
   steps = changes.map(change => Step.apply(change)) + due[..stop].map(source => Step.repeat(source))
+  prove every number in left { not is_planned(number, steps) }
   Plan { steps, held_change, held_repeat: due.get(stop) }
 }
 
