@@ -2,7 +2,8 @@
 
 Applies a folder's change scripts once in each environment, through a program that you name. It
 notices edited history, renumbered scripts and late arrivals, undoes scripts, reruns repeat scripts,
-and lets a consolidated script stand in for a long series.
+and lets a consolidated script stand in for a long series. Production can follow staging, and then
+runs only what was tried there.
 
 Build it with `stet build`, and put tmp/main on your PATH as `runonce`. Then, in an empty folder:
 
@@ -60,6 +61,7 @@ those until every environment has them.
 | `undo ENV --run PROGRAM [-- ARGS]` | Undoes the script that was applied last, or `--count N` of them. |
 | `plan ENV`, `plan-undo ENV` | Show what those two would run. |
 | `resolve ENV FILE --as done\|not-done` | Settles a script that blocks. It runs nothing. |
+| `follow ENV LEADER`, `unfollow ENV` | Give ENV a leader in place of any other, or none. They run nothing. |
 | `history ENV` | Prints all that has happened. |
 
 `--scripts FOLDER` and `--journals FOLDER` choose other folders. Each script runs as
@@ -69,6 +71,31 @@ it, `apply` and `undo` refuse any word but the environment, their options and th
 
 The exit code is 1 for a refusal, 2 for a bad option, folder, journal or runner, and 3 if a script
 failed. Output that can't be written gives 2 or 101.
+
+## Following
+
+After `follow production staging`, staging is production's *leader*, as the table's last row shows,
+and production only runs scripts that are *tried*. A script is tried if the leader has that very
+script in effect, with the folder's text. An accepted edit or renumbering counts. A script that's
+undone or only `covered` doesn't.
+
+- `plan` and `apply` go through the changes that the follower lacks, in order of number and up to
+  any `--to`. They stop at the first that the leader lacks too, and later ones wait.
+- Where the leader ran originals, even a fresh follower runs those. Where it ran a consolidated
+  script, only that will do. If no tried script may make a change before the stop, they refuse.
+- Due repeat scripts run once the follower has each of the folder's changes that the leader has.
+  They stop at the first that isn't tried.
+- They refuse while a script blocks the leader or is running there, and exit with 2 if its journal
+  is missing or damaged.
+
+A stop isn't a failure. The exit code is 0, and the output ends with a line for each:
+
+    held change 4: not tried in staging
+    held views.repeat.sql: not tried in staging
+
+For a hotfix, `--ahead` makes one `plan` or `apply` ignore the leader. Undoing and resolving always
+do. Once a journal has had a `follow` or an `unfollow`, a release without those commands refuses it
+as damaged.
 
 ## When it refuses
 
@@ -123,10 +150,10 @@ proofs know a change by its number, so they don't see the same work under anothe
 **Plans**
 - A script is never planned where any of its changes has been made, so a consolidated script is
   never planned on top of some of its originals.
-- A plan has every change that was asked for and is lacking, in order of number. It has none past
-  `--to`, and no late arrival unless that's allowed.
-- A full plan has exactly the repeat scripts whose checksum isn't the recorded one. No plan has one
-  before a change that's lacking.
+- A plan has every change that was asked for and is lacking, in order of number, as far as any that
+  it's held at. It has none past `--to`, and no late arrival unless that's allowed.
+- A full plan that isn't held has exactly the repeat scripts whose checksum isn't the recorded one.
+  No plan has one before a change that's lacking, unless the leader lacks that too.
 - An undo's plan is the exact reverse of the history's order. Finding the right place in it for a
   script whose number has changed is only tested.
 - It never has an undo script that's named differently from the folder's script of that number.
@@ -142,6 +169,25 @@ proofs know a change by its number, so they don't see the same work under anothe
 Only tested: that nothing else is refused; preferring a consolidated script; the order of repeat
 scripts; and the table.
 
+**Following**
+- What's proved of plans holds for a follower too, and only a follower is ever held.
+- A follower's plan has only scripts that were tried in its leader. There's no plan while the leader
+  has a script that blocks in one of the ways above, or is running one.
+- It's held at the first change asked for that both lack, and has no script whose number or range
+  reaches that one.
+- Once it has the folder's changes that the leader has, it has every due repeat script, or is held
+  at one that's due and isn't tried.
+- Without `--ahead`, `apply` plans by the journal of the leader that its own journal names. It reads
+  that once, after its own turn has come, and doesn't open it to write.
+- An `apply` that succeeds has a `held` line for each place where its plan is held. Printing a line
+  is only tested.
+- `follow` and `unfollow` record the leader that you gave, in the follower's journal. That changes
+  nothing else in its history, and no other event changes its leader.
+
+Only tested: that `plan` treats the leader as `apply` does; which repeat scripts run before a held
+one; that a change is only refused if no tried script can make it; which refusal comes first; and
+that a follower never waits for its leader, and leaves it free while scripts run.
+
 **Runs**
 - `apply` and `undo` carry out the plan that they made, from the journal that they have open. Its
   scripts run in order, each once, and none after one that failed. They succeed only if all did.
@@ -150,7 +196,8 @@ scripts; and the table.
 - A script starts only after its start has been added to the journal and synced. A run records it
   as finished only if the runner exited with 0, and as not started exactly when the system said that
   the runner is missing, isn't a program, may not be run, or has a path or arguments it can't use.
-- No other code starts a program, and only a run or `resolve` adds an event to a journal.
+- No other code starts a program, and only a run, `resolve`, `follow` or `unfollow` adds an event to
+  a journal.
 
 Only tested: what survives a kill, a power cut or a failing disk; that opening a journal only mends
 its last line; that runs take turns; signals; joining a file's name to its folder; and the runner's
@@ -179,8 +226,8 @@ order in which scripts have to be resolved.
 - Each event is checked against the history, both before it's saved and when it's read back. So a
   script can't start where one of its changes was made, or an undo for any but the latest.
 
-The tests include a plain model of the plans and the table, random renumberings, deletions and
-consolidations, random names for undo scripts, random command lines, each kind of journal line
-written and read back, zeros at every place in a journal, and the built program on 20,000 changes.
-Simulated kills, power cuts, disk faults and races are tried on single, consolidated, repeat and
-undo scripts.
+The tests include a plain model of the plans, a follower's plans and the table, random renumberings,
+deletions and consolidations, random names for undo scripts, random command lines, each kind of
+journal line written and read back, zeros at every place in a journal, and the built program on
+20,000 changes. Simulated kills, power cuts, disk faults and races are tried on single,
+consolidated, repeat and undo scripts, and on followers and their leaders.
