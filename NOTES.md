@@ -1,10 +1,10 @@
 # Notes
 
 ## Open questions about the spec
-- **May a tried consolidated script run if it reaches past the held change?** Say staging ran
-  `1-3_all`, which lists 1 and 3, and hasn't run the late `2_b`. A fresh follower stops at 2, and
-  "later ones wait", so `1-3_all` can't run, just as with `--to 1`. It's refused over change 1 until
-  staging has 2. The other reading would run `1-3_all`, and then hold at 2.
+- **What should `undo --to N` do when a late arrival is in the way?** Say 10, 30 and then the late
+  20 were applied. `--to 20` has to undo 30 and keep 20, but rule 5 would undo 20 first. So it's
+  refused, and names both. `undo --to 10` and then `apply --to 20` get there. The other reading
+  would undo 30 from under 20, as an exception to rule 5.
 
 ## Rules that must always hold
 Only a script's text shows a renumbering. So rules 1, 2, 3, 5 and 8 don't reach one where the script
@@ -30,6 +30,9 @@ script.
     when the plan was made. Following makes no exception to rules 1 and 2.
 11. `plan` and `apply` never change a leader or wait for it, and it can be used while its follower's
     scripts run. So two environments that follow each other never hang.
+12. An `undo --to N` that succeeds leaves no change above N in effect, and it never undoes a change
+    numbered N or lower. It makes no exception to rule 5.
+13. An undo that's refused runs nothing.
 
 ## Other rules
 - Hidden files, names that end in `~` or begin with `README`, and subfolders that aren't named like
@@ -71,6 +74,12 @@ script.
 - Repeat scripts wait while a change is left pending, unless it's one that the leader lacks too.
   They also run again after an edited or missing script is resolved as not done.
 - An undo doesn't begin unless each of its scripts has an undo script.
+- `undo --to N` goes by what the environment ran, under any new numbers that were accepted. A
+  consolidated script that's only `covered` is never in its way.
+- A refused `undo --to N` names one obstacle, under the name that the journal has for it. Scripts
+  that block come first, then the earliest applied that's on both sides of N or is a late arrival in
+  the way, and then the latest that has no undo script.
+- An `undo --to N` with nothing to do doesn't make repeat scripts due.
 - A runner that can't be found or started leaves its script pending, and not half-finished. A
   repeat script is then due even if its old text is put back.
 - A deleted script that got its number in a swap is missing under the name that it ran under. As
@@ -97,6 +106,8 @@ script.
 - A leader that's only `stranded`, has a late arrival or is between two scripts can be followed.
 - A follower's `stranded` change is held if the leader lacks it too, and else refused as one that no
   tried script can make. `--ahead` then names the originals that are needed.
+- A tried consolidated script that reaches past the held change doesn't run. A follower that needs
+  it for an earlier change is refused.
 - A `held` line is only printed for a stop that was reached. So there's none for a change past
   `--to`, or for a repeat script that's still waiting for a change.
 - Apart from its `follows` row, the table ignores leaders. A held script shows as it would without.
