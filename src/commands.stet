@@ -7,7 +7,7 @@ import ./folder { Folder }
 import ./following { Leader }
 import ./history { Environment, Event, History, Step }
 import ./journal
-import ./plan { Plan, Scope }
+import ./plan { Depth, Plan, Scope }
 import ./resolution { Verdict }
 import ./runner { Runner }
 import ./scripts
@@ -95,23 +95,23 @@ pub fn apply(
   if leader is some(followed) { show_holds(planned, followed.environment) }
 }
 
-pub fn show_undo(script_folder: Path, journals: Path, environment: Environment, count: Size) {
+pub fn show_undo(script_folder: Path, journals: Path, environment: Environment, depth: Depth) {
   past = settled_history(journals, environment)
-  show_steps(plan.backward(scripts.load(script_folder), past, count))
+  show_steps(plan.backward(scripts.load(script_folder), past, depth))
 }
 
 pub fn undo(
   script_folder: Path,
   journals: Path,
   environment: Environment,
-  count: Size,
+  depth: Depth,
   runner: Runner,
 ) {
   // These are the claims of `apply`, for the plan that undoes.
   claim before execute.run_all(log, steps, _, _) {
     any plan.backward(folder, past, asked) returned planned {
       planned == steps
-        and asked == count
+        and asked == depth
         and is_read_from(folder, script_folder)
         and identical(past, log.past)
     }
@@ -126,7 +126,7 @@ pub fn undo(
   claim if succeeds { execute.run_all returned _ }
 
   var log = journal.open(journals, environment)
-  steps = plan.backward(scripts.load(script_folder), log.past, count)
+  steps = plan.backward(scripts.load(script_folder), log.past, depth)
   execute.run_all(edit log, steps, script_folder, runner)
 }
 

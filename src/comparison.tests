@@ -80,7 +80,7 @@ test "a half-finished undo or repeat script shows in its own row" {
   scripts = folder_of(entries)
   var past = history_after(entries)
   (step, row): (Step, Str) = each(
-    (plan.backward(scripts, past, 1)[0], "1_a "),
+    (plan.backward(scripts, past, :count(1))[0], "1_a "),
     (:repeat(scripts.repeats[0]), "views.repeat "),
   )
 

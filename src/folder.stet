@@ -17,6 +17,8 @@ pub fn Change.span(self) -> Span {
   Span { first: @numbers[0], last: @numbers[@numbers.size - 1] }
 }
 
+pub fn Change.is_any_above(self, last: Number) -> Bool { @numbers.any(number => number > last) }
+
 // The two scripts make no change in common.
 pub spec fn are_apart(one: Change, other: Change) -> Bool {
   every number in one.numbers { not other.numbers.has(number) }

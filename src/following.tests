@@ -82,7 +82,7 @@ test "an edit or a new number blocks until the leader has accepted it, and then 
 test "a script that was undone isn't tried, and nor are the repeat scripts that ran with it" {
   entries: [Str] = ["1_a", "1_a.undo", "views.repeat"]
   var staging = history_after(entries)
-  fixtures.run_all(edit staging, plan.backward(folder_of(entries), staging, 1))
+  fixtures.run_all(edit staging, plan.backward(folder_of(entries), staging, :count(1)))
   expect planned(entries, fresh, staging) == ["held 1", "held views.repeat"]
 }
 

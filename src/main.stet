@@ -135,10 +135,10 @@ fn run(options: Options) {
       commands.apply(scripts, journals, environment, scope, given.ahead, runner)
     }
     :plan_undo(environment, given) =>
-      commands.show_undo(scripts, journals, environment, given.count)
+      commands.show_undo(scripts, journals, environment, :count(given.count))
     :undo(environment, given) => {
       runner = runner_of(given.run?.setting(), given.words)
-      commands.undo(scripts, journals, environment, given.count, runner)
+      commands.undo(scripts, journals, environment, :count(given.count), runner)
     }
     :resolve(environment, file, given) =>
       commands.resolve(scripts, journals, environment, file, given.verdict)

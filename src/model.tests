@@ -405,7 +405,7 @@ fn act(edit model: Model, edit past: History, action: Action) {
       run_both(edit model, edit past, runs, steps, fails_at)
     }
     :undo(count, fails_at) => {
-      steps: List<Step>? = plan.backward(scripts, past, count) catch _ { none }
+      steps: List<Step>? = plan.backward(scripts, past, :count(count)) catch _ { none }
       runs = model.undo(count)
       run_both(edit model, edit past, runs, steps, fails_at)
     }

@@ -62,6 +62,8 @@ pub type Refusal =
   | untried(leader: Text, numbers: List<Number>)
   | too_few(applied: Size)
   | no_undo(file: Text)
+  | on_both_sides(consolidated: Text, last: Number)
+  | applied_after(late: Text, to_undo: Text)
 
 pub fn Refusal.lines(self) -> List<Text> {
   match self {
@@ -81,6 +83,13 @@ pub fn Refusal.lines(self) -> List<Text> {
     ) + [how_to_go_ahead(leader)]
     :too_few(applied) => ["that would undo more scripts than are applied ({applied})"]
     :no_undo(file) => ["{file} has no undo script, so nothing was undone"]
+    :on_both_sides(consolidated, last) => [
+      "{consolidated} can only be undone whole, and has changes on both sides of {last}, so "
+        + "nothing was undone",
+    ]
+    :applied_after(late, to_undo) => [
+      "{late} has to stay, but was applied after {to_undo}, so nothing was undone",
+    ]
   }
 }
 
@@ -572,15 +581,20 @@ fn refuse_if_late(changes: [Change], past: History) {
   if not late.is_empty() { fail Refusal.late(late.map(change => change.source.file)) }
 }
 
-// Plans to undo the `count` scripts that were applied last, whatever their numbers are.
-pub fn backward(scripts: Folder, past: History, count: Size) -> List<Step> {
+// How far back an `undo` goes.
+pub type Depth =
+  | count(Size)       // The scripts that were applied last, whatever their numbers are.
+  | to(last: Number)  // Those numbered above this change.
+
+pub fn backward(scripts: Folder, past: History, depth: Depth) -> List<Step> {
   claim if succeeds {
     is_settled(scripts, past) and is_none_renumbered(scripts, past)
   }
 
   claim if fails Refusal.blocked(_) { not is_untouched(scripts, past) }
+  claim if succeeds and depth is :count(asked) { result.size == asked }
   claim if succeeds {
-    result.size == count and count <= past.applied.size and every at in 0..count {
+    result.size <= past.applied.size and every at in 0..result.size {
       result[at] is :undo(span, source)
         and span == past.applied[past.applied.size - 1 - at].change.span()
         and scripts.undos.get(span) == source
@@ -597,6 +611,11 @@ pub fn backward(scripts: Folder, past: History, count: Size) -> List<Step> {
   }
 
   refuse_if_blocked(scripts, past)
+  count = match depth {
+    :count(asked) => asked
+    :to(last) => count_above(past, last)
+  }
+
   if count > past.applied.size { fail Refusal.too_few(past.applied.size) }
 
   var steps = List<Step>()
@@ -607,4 +626,18 @@ pub fn backward(scripts: Folder, past: History, count: Size) -> List<Step> {
   }
 
   steps
+}
+
+// Counts the scripts with changes above `last`. Only the latest script can be undone, and only
+// whole, so this refuses if any of them has a change that has to stay, or lies under one.
+fn count_above(past: History, last: Number) -> Size {
+  first = past.applied.find_where(applied => applied.change.is_any_above(last)) else return 0
+  for applied in past.applied[first..] {
+    change = applied.change
+    if change.numbers.all(number => number > last) { continue }
+    if change.is_any_above(last) { fail Refusal.on_both_sides(change.source.file, last) }
+    fail Refusal.applied_after(change.source.file, past.applied[first].change.source.file)
+  }
+
+  past.applied.size - first
 }

@@ -112,7 +112,7 @@ fn World.act(edit self, action: Action) {
       @run(steps)
     }
     :undo => {
-      steps = plan.backward(@folder(), @past, 1) catch _ { return }
+      steps = plan.backward(@folder(), @past, :count(1)) catch _ { return }
       @run(steps)
     }
     :resolve => _ = @answer()

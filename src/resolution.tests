@@ -65,7 +65,7 @@ fn problems_after(entries: [Str], edit past: History, file: Str, verdict: Verdic
 }
 
 fn undo_order(entries: [Str], past: History) -> List<Text> {
-  plan.backward(folder_of(entries), past, past.applied.size).map(step => step.source().file)
+  plan.backward(folder_of(entries), past, :count(past.applied.size)).map(step => step.source().file)
 }
 
 test "a renumbered script keeps its place for undoing, and makes no repeat script due" {
