@@ -127,6 +127,7 @@ pub fn undo(
 
   var log = journal.open(journals, environment)
   steps = plan.backward(scripts.load(script_folder), log.past, depth)
+  if steps.is_empty() { say("nothing to do") }
   execute.run_all(edit log, steps, script_folder, runner)
 }
 

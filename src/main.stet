@@ -44,7 +44,7 @@ type Command =
   | plan(environment: Environment, Plan)  // show what apply would run
   | apply(environment: Environment, Apply)  // run what remains
   | plan_undo(environment: Environment, PlanUndo)  // show what undo would run
-  | undo(environment: Environment, Undo)  // undo the latest scripts
+  | undo(environment: Environment, Undo)  // undo the latest scripts, by --count or --to
   | resolve(environment: Environment, file: Text, Resolve)  // settle a blocking script
   | follow(environment: Environment, leader: Environment)  // run only what the leader has tried
   | unfollow(environment: Environment)  // stop following a leader
@@ -73,13 +73,15 @@ data Apply {
 type Count = Size where it > 0
 
 data PlanUndo {
-  count: Count = 1,  // how many scripts to undo
+  count: Count?,  // how many scripts to undo, 1 by default
+  to: Number?,    // undo every script above this change, in place of --count
 }
 
 data Undo {
   words: List<Word>,
   run: cli.Setting?,  // run each undo script as PROGRAM ARGUMENTS... SCRIPT (required)
-  count: Count = 1,   // how many scripts to undo
+  count: Count?,      // how many scripts to undo, 1 by default
+  to: Number?,        // undo every script above this change, in place of --count
 }
 
 data Resolve {
@@ -93,7 +95,8 @@ Options is cli.Cli {
 Word is cli.Cli { dashes as "--", word as "RUNNER_WORDS" }
 Plan is cli.Cli { to as "--to NUMBER" }
 Apply is cli.Cli { run as "--run PROGRAM", to as "--to NUMBER" }
-Undo is cli.Cli { run as "--run PROGRAM" }
+PlanUndo is cli.Cli { to as "--to NUMBER" }
+Undo is cli.Cli { run as "--run PROGRAM", to as "--to NUMBER" }
 Resolve is cli.Cli { verdict as "--as" }
 
 const refused: u8 = 1
@@ -102,6 +105,15 @@ const script_failed: u8 = 3
 
 fn scope_of(to: Number?, allows_late: Bool) -> plan.Scope {
   plan.Scope { last: to else Int.max_value(), allows_late }
+}
+
+fn depth_of(count: Count?, to: Number?) -> plan.Depth {
+  last = to else return :count(count else 1)
+  if count is not none {
+    fail cli.invalid("runonce", "--to and --count can't be used together")
+  }
+
+  :to(last)
 }
 
 // A stray word is reported before a missing `--run`, since it may be that option mistyped.
@@ -135,10 +147,11 @@ fn run(options: Options) {
       commands.apply(scripts, journals, environment, scope, given.ahead, runner)
     }
     :plan_undo(environment, given) =>
-      commands.show_undo(scripts, journals, environment, :count(given.count))
+      commands.show_undo(scripts, journals, environment, depth_of(given.count, given.to))
     :undo(environment, given) => {
+      depth = depth_of(given.count, given.to)
       runner = runner_of(given.run?.setting(), given.words)
-      commands.undo(scripts, journals, environment, :count(given.count), runner)
+      commands.undo(scripts, journals, environment, depth, runner)
     }
     :resolve(environment, file, given) =>
       commands.resolve(scripts, journals, environment, file, given.verdict)

@@ -184,7 +184,12 @@ test "the runner gets just what follows --, and any other word is refused" (
   with_staging(["1_a", "1_a.undo", "2_b"], () => {
     _ = apply("--to 1")
     journal_before = read_file("journals/staging.journal")
-    (start, script) = each(("apply --to 2 staging", "2_b"), ("undo staging --count 1", "1_a.undo"))
+    (start, script) = each(
+      ("apply --to 2 staging", "2_b"),
+      ("undo staging --count 1", "1_a.undo"),
+      ("undo --to 0 staging", "1_a.undo"),
+    )
+
     given = each(before, before.filter(part => part.is_option)) + [:runner]
     after = groups.map(group => " --{command_line(group)}").join("")
     outcome = run_command("{start}{command_line(given)}{after}")
@@ -362,6 +367,69 @@ test "an undo that can't go all the way doesn't begin" {
     write_file("scripts/1_a", "edited")
     expect undo() == blocked("1_a was edited after it was applied")
     expect ran() == ["1_a", "2_b"]
+  })
+}
+
+// What `plan-undo` and `undo` both answer.
+fn plan_undo_or_undo(options: Str) -> CommandResult {
+  run_command("{each("plan-undo staging", "undo staging --run db")} {options}")
+}
+
+test "an undo can go back to a change, which is written as for apply" {
+  with_staging(["1_a", "2_b", "2_b.undo", "3_c", "3_c.undo"], () => {
+    _ = apply()
+    expect plan_undo_or_undo(each("--to 1", "--to 001", "--to=1"))
+      == prints(["undo 3_c.undo", "undo 2_b.undo"])
+
+    bad = each("--to -1", "--to 1-2", "--to 1_a", "--to")
+    expect undo(bad).exit_code == 2 and undo(bad) == apply(bad)
+  })
+}
+
+test "with nothing above that change, nothing is recorded and no repeat script falls due" {
+  with_staging(["1_a", "1_a.undo", "views.repeat"], () => {
+    _ = apply()
+    journal_before = read_file("journals/staging.journal")
+    expect plan_undo_or_undo("--to {each(1, 2)}") == prints(["nothing to do"])
+    expect read_file("journals/staging.journal") == journal_before
+    expect apply() == prints(["nothing to do"]) and ran() == ["1_a", "views.repeat"]
+
+    write_file("scripts/1_a", "edited")
+    expect plan_undo_or_undo("--to 1") == blocked("1_a was edited after it was applied")
+  })
+}
+
+test "a late arrival in the way stops even the scripts that could be undone" {
+  with_staging(["1_a", "3_c", "3_c.undo"], () => {
+    _ = apply()
+    for file in ["2_b", "2_b.undo", "4_d", "4_d.undo"] { write_file("scripts/{file}", "") }
+    _ = apply("--allow-late")
+    journal_before = read_file("journals/staging.journal")
+    expect plan_undo_or_undo("--to 2")
+      == stops(1, "2_b has to stay, but was applied after 3_c, so nothing was undone")
+    expect ran() == ["1_a", "3_c", "2_b", "4_d"]
+    expect read_file("journals/staging.journal") == journal_before
+
+    expect undo("--to 1") == prints(["undo 4_d.undo", "undo 2_b.undo", "undo 3_c.undo"])
+    expect apply("--to 2") == prints(["apply 2_b"])
+  })
+}
+
+test "an undo takes --to or --count, and with neither it undoes one script" {
+  with_staging(["1_a", "1_a.undo", "2_b", "2_b.undo"], () => {
+    _ = apply()
+    command = each("plan-undo staging", "undo staging --run db", "undo staging")
+    expect run_command("{command} {each("--to 1 --count 1", "--count 2 --to 0")}")
+      == stops(2, "--to and --count can't be used together (see --help)")
+    expect ran() == ["1_a", "2_b"]
+    expect plan_undo_or_undo("") == prints(["undo 2_b.undo"])
+  })
+}
+
+test "the help shows --to for undoing" {
+  with_scripts([], () => {
+    expect run_command("{each("undo", "plan-undo")} --help").stdout
+      .contains("  --to NUMBER        undo every script above this change")
   })
 }
 
@@ -988,5 +1056,39 @@ test "a follower reads its leader after it has waited for its own turn" {
 
     expect outcome.stdout == "nothing to do\nheld change 2: not tried in staging\n"
     expect first.wait_for_exit(1m) == 0
+  })
+}
+
+test "a release is rolled back in each environment, as far as its own scripts allow" {
+  undoable: [Str] = ["020_orders", "030_cents", "040_index"]
+  files = undoable.flat_map(name => ["{name}.sql", "{name}.undo.sql"])
+  with_follower(files.map(file => file[..]) + ["010_users.sql", "views.repeat.sql"], () => {
+    _ = apply()
+    _ = apply_production()
+    write_file("scripts/010-020_base.sql", "-- runonce replaces: 10 20")
+    write_file("scripts/010-020_base.undo.sql", "")
+    for command in ["init demo", "apply demo --run db --to 30"] { _ = run_command(command) }
+    ran_before = ran()
+
+    release = prints(["undo 040_index.undo.sql", "undo 030_cents.undo.sql"])
+    expect run_command("plan-undo production --to 20") == release
+    expect run_command("undo production --to 40 --run db") == prints(["nothing to do"])
+    expect run_command("undo production --to 5 --run db")
+      == stops(1, "010_users.sql has no undo script, so nothing was undone")
+    expect run_command("undo production --to 25 --run db") == release
+    expect run_command("plan production")
+      == prints(["apply 030_cents.sql", "apply 040_index.sql", "repeat views.repeat.sql"])
+
+    expect run_command("undo demo --to 10 --run db") == stops(
+      1,
+      "010-020_base.sql can only be undone whole, and has changes on both sides of 10, so nothing "
+        + "was undone",
+    )
+
+    expect run_command("plan-undo demo --to 0")
+      == prints(["undo 030_cents.undo.sql", "undo 010-020_base.undo.sql"])
+    expect undo("--to 30 --count 1")
+      == stops(2, "--to and --count can't be used together (see --help)")
+    expect ran() == ran_before + ["040_index.undo.sql", "030_cents.undo.sql"]
   })
 }
