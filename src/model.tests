@@ -19,6 +19,7 @@ table Script | file: Str   | makes: [Int] {
 }
 
 type Small = Int where 1 <= it <= 5
+type Target = Int where 0 <= it <= 5
 
 type Action =
   | add_or_delete(Script)
@@ -26,6 +27,7 @@ type Action =
   | revise_views
   | apply(last: Small, allows_late: Bool, fails_at: Small?)
   | undo(count: Small, fails_at: Small?)
+  | undo_to(last: Target, fails_at: Small?)
   | resolve(is_done: Bool)
 
 type Run = change(Script, revision: Int) | undo(Script) | views(revision: Int)
@@ -181,6 +183,14 @@ fn Model.undo(self, count: Int) -> List<Run>? {
   if @is_blocked() or count > latest.size { return none }
   if latest[..count].any(ran => not @present.has(ran.script)) { return none }
   latest[..count].map(ran => Run.undo(ran.script))
+}
+
+// Takes off the latest script until nothing above `last` is left, and then sees what else was lost.
+fn Model.undo_to(self, last: Int) -> List<Run>? {
+  var rest = copy self
+  while rest.made().any(number => number > last) { rest.remove(rest.stack.size - 1) }
+  if rest.made() != @made().filter(number => number <= last) { return none }
+  @undo(@stack.size - rest.stack.size)
 }
 
 fn Model.finish(edit self, run: Run) {
@@ -409,6 +419,11 @@ fn act(edit model: Model, edit past: History, action: Action) {
       runs = model.undo(count)
       run_both(edit model, edit past, runs, steps, fails_at)
     }
+    :undo_to(last, fails_at) => {
+      steps: List<Step>? = plan.backward(scripts, past, :to(last)) catch _ { none }
+      runs = model.undo_to(last)
+      run_both(edit model, edit past, runs, steps, fails_at)
+    }
     :resolve(is_done) => {
       expect model.is_blocked() == not plan.blockers(scripts, past).is_empty()
       file = model.resolve(is_done) else return
@@ -500,6 +515,7 @@ test "a follower's plans match the model" (first: List<Script>, turns: List<Turn
       :follower(:apply(last, allows_late, fails_at)) =>
         follower.follow(leader, last, allows_late, fails_at)
       :follower(:undo(count, fails_at)) => follower.act(:undo(count, fails_at))
+      :follower(:undo_to(last, fails_at)) => follower.act(:undo_to(last, fails_at))
       :follower(:resolve(is_done)) => follower.act(:resolve(is_done))
       :follower(action) | :leader(action) => leader.act(action)
       :ahead(last) => follower.act(:apply(last, true, none))
@@ -526,6 +542,20 @@ fn twin_after(bits: Int, views: Int) -> Twin {
   twin.model.present = scripts_in(127)
   twin.model.views = 0
   twin
+}
+
+test "every environment with late arrivals goes back to every change as the model says" {
+  for bits in 0..128 {
+    for reached in 1..=5 {
+      var twin = twin_after(bits, views: 0)
+      twin.act(:apply(reached, true, none))
+      for last in 0..=5 {
+        var undone = copy twin
+        undone.act(:undo_to(last, none))
+        compare_tables(undone.model, undone.past)
+      }
+    }
+  }
 }
 
 test "every follower meets every leader as the model says" {
