@@ -110,6 +110,38 @@ test "runs at the same time take turns" {
   })
 }
 
+const undo_to_first = "undo staging --run db --to 1"
+
+fn apply_three() {
+  for file in ["3_c", "3_c.undo"] { write_file("scripts/{file}", file) }
+  expect run_command(apply).exit_code == 0
+}
+
+test "whatever fails, an undo back to a change can be run again, and goes no further" {
+  with_staging(() => {
+    apply_three()
+    result = simulate(() => run_command(undo_to_first))
+    if result.exit_code == 0 {
+      power_loss()
+      expect run_command("plan-undo staging --to 1").stdout == "nothing to do\n"
+    }
+
+    resolve_any_blocker()
+    expect run_command(undo_to_first).exit_code == 0
+    expect Database.done[4..] == ["3_c.undo", "2_b.undo"]
+  })
+}
+
+test "several people who undo back to a change at the same time go no further" {
+  with_staging(() => {
+    apply_three()
+    commands = [undo_to_first, "undo staging --run db --to 2", undo_to_first]
+    results = simulate(only: [], () => tasks.map_index(3, at => run_command(commands[at])))
+    expect results.all(result => result.exit_code == 0)
+    expect Database.done[4..] == ["3_c.undo", "2_b.undo"]
+  })
+}
+
 fn consolidate() {
   write_file("scripts/1-2_all", "-- runonce replaces: 1 2")
   write_file("scripts/1-2_all.undo", "")

@@ -35,6 +35,14 @@ test "$("$PROGRAM" plan-undo old --count $count | tail -n 1)" = "undo 1_a.undo.s
 test "$("$PROGRAM" undo old --run sh --count 2 | tail -n 1)" = "undo $((count - 1))_a.undo.sh"
 test "$("$PROGRAM" plan old | wc -l)" -eq 2
 
+# Going back to a change. The two scripts are then applied again.
+test "$("$PROGRAM" plan-undo old --to 0 | wc -l)" -eq $((count - 2))
+"$PROGRAM" undo old --run sh --to $((count - 4)) > undone
+printf 'undo %s_a.undo.sh\n' $((count - 2)) $((count - 3)) | diff - undone
+test "$("$PROGRAM" undo old --run sh --to $((count - 4)))" = "nothing to do"
+"$PROGRAM" undo fresh --run sh --to $((count - 1)) 2>&1 | grep -q "_all.sh can only be undone whole"
+test "$("$PROGRAM" apply old --run sh --to $((count - 2)) | wc -l)" -eq 2
+
 # A fresh follower takes the originals, as its leader did.
 "$PROGRAM" init follower
 "$PROGRAM" follow follower old
