@@ -7,6 +7,7 @@ import ./folder { Folder }
 import ./following { Leader }
 import ./history { Environment, Event, History, Step }
 import ./journal
+import ./names { Number }
 import ./plan { Depth, Plan, Scope }
 import ./resolution { Verdict }
 import ./runner { Runner }
@@ -125,7 +126,23 @@ pub fn undo(
   claim execute.run_all.calls.size <= 1
   claim if succeeds { execute.run_all returned _ }
 
+  // A refusal runs and records nothing.
+  claim if fails plan.Refusal(_) {
+    Runner.run never called and journal.Journal.record never called
+  }
+
   var log = journal.open(journals, environment)
+  undo_in(edit log, script_folder, depth, runner)
+}
+
+fn undo_in(edit log: journal.Journal, script_folder: Path, depth: Depth, runner: Runner) {
+  // After going back to a change, none above it is in effect, and all the others still are.
+  claim if succeeds and depth is :to(last) {
+    every number: Number {
+      log.past.numbers.has(number) == ((old log.past).numbers.has(number) and number <= last)
+    }
+  }
+
   steps = plan.backward(scripts.load(script_folder), log.past, depth)
   if steps.is_empty() { say("nothing to do") }
   execute.run_all(edit log, steps, script_folder, runner)

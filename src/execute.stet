@@ -4,7 +4,7 @@ import printf
 import sockets
 import unix
 import ./folder
-import ./history { Step }
+import ./history { History, Step }
 import ./journal { Journal }
 import ./runner { Runner }
 
@@ -41,6 +41,13 @@ pub fn run_all(edit log: Journal, steps: [Step], script_folder: Path, program: R
     Runner.run.calls.size == steps.size and every Runner.run returned ending { ending is :finished }
   }
 
+  // Each undo takes the latest script out of the history, and without steps nothing is recorded.
+  claim if succeeds and every step in steps { step is :undo(_, _) } {
+    has_undone(log.past, old log.past, steps.size)
+  }
+
+  claim if steps.is_empty() { Journal.record never called }
+
   // A signal waits for the current script, since cutting that off would leave it half-finished.
   // Ctrl-C reaches the runner too, which can decide for itself.
   sockets.receive_signals([:int, :term, :hup], signals => {
@@ -49,6 +56,10 @@ pub fn run_all(edit log: Journal, steps: [Step], script_folder: Path, program: R
       run_step(edit log, step, script_folder, program)
     }
   })
+}
+
+spec fn has_undone(past: History, before: History, count: Int) -> Bool {
+  count <= before.applied.size and past.applied == before.applied[..before.applied.size - count]
 }
 
 fn run_step(edit log: Journal, step: Step, script_folder: Path, program: Runner) {
@@ -75,6 +86,7 @@ fn run_step(edit log: Journal, step: Step, script_folder: Path, program: Runner)
   claim if succeeds { Runner.run returned :finished }
   claim after Runner.run returned ending { Journal.record(event: ending) called }
   claim if succeeds { Journal.record never failed }
+  claim if succeeds and step is :undo(_, _) { has_undone(log.past, old log.past, 1) }
 
   // Earlier steps may have taken hours, and the journal has to describe the text that runs.
   script = path_of(script_folder, step)

@@ -610,6 +610,18 @@ pub fn backward(scripts: Folder, past: History, depth: Depth) -> List<Step> {
     }
   }
 
+  // Going back to a change undoes every change above it, and no other.
+  claim if succeeds and depth is :to(last) {
+    is_split_at(past, past.applied.size - result.size, last)
+  }
+
+  // That's only refused if it can't be done.
+  claim if depth is :to(last) and is_untouched(scripts, past) {
+    every kept in 0..=past.applied.size {
+      if is_split_at(past, kept, last) and has_undos_from(scripts, past, kept) { succeeds }
+    }
+  }
+
   refuse_if_blocked(scripts, past)
   count = match depth {
     :count(asked) => asked
@@ -626,6 +638,17 @@ pub fn backward(scripts: Folder, past: History, depth: Depth) -> List<Step> {
   }
 
   steps
+}
+
+// The first `kept` scripts have no change above `last`, and the later ones have no other.
+spec fn is_split_at(past: History, kept: Int, last: Number) -> Bool {
+  every at, applied in past.applied {
+    every number in applied.change.numbers { (number <= last) == (at < kept) }
+  }
+}
+
+spec fn has_undos_from(scripts: Folder, past: History, kept: Int) -> Bool {
+  every at, applied in past.applied { at < kept or scripts.undos.has(applied.change.span()) }
 }
 
 // Counts the scripts with changes above `last`. Only the latest script can be undone, and only
