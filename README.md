@@ -58,7 +58,7 @@ those until every environment has them.
 | `init ENV` | Starts the journal journals/ENV.journal. Keep it as safe as the environment itself. |
 | `status [ENV...]` | Prints the comparison table. |
 | `apply ENV --run PROGRAM [-- ARGS]` | Runs what remains. `--to N` stops after change N. |
-| `undo ENV --run PROGRAM [-- ARGS]` | Undoes the script that was applied last, or `--count N` of them. |
+| `undo ENV --run PROGRAM [-- ARGS]` | Undoes the script that was applied last, or `--count N` of them. `--to N` goes back to change N. |
 | `plan ENV`, `plan-undo ENV` | Show what those two would run. |
 | `resolve ENV FILE --as done\|not-done` | Settles a script that blocks. It runs nothing. |
 | `follow ENV LEADER`, `unfollow ENV` | Give ENV a leader in place of any other, or none. They run nothing. |
@@ -71,6 +71,22 @@ it, `apply` and `undo` refuse any word but the environment, their options and th
 
 The exit code is 1 for a refusal, 2 for a bad option, folder, journal or runner, and 3 if a script
 failed. Output that can't be written gives 2 or 101.
+
+## Going back to a change
+
+`undo production --to 20 --run PROGRAM` undoes each applied script that's numbered above 20, latest
+first, and keeps the rest. The number needn't be any script's. If nothing above it is applied, it
+prints `nothing to do`. `plan-undo` takes `--to` too, and neither takes it along with `--count`.
+
+It refuses, names the script and runs nothing if:
+- a script blocks, even with nothing to undo
+- a script to be undone has no undo script
+- a consolidated script that ran there has changes on both sides of the number
+- a late arrival that has to stay was applied after a script that has to go, since undoing always
+  follows the exact reverse of the order applied
+
+In the last two cases, you can go back further, and then `apply --to 20`. Check first that the
+folder still has the scripts for that, such as a consolidated script's originals.
 
 ## Following
 
@@ -156,6 +172,10 @@ proofs know a change by its number, so they don't see the same work under anothe
   No plan has one before a change that's lacking, unless the leader lacks that too.
 - An undo's plan is the exact reverse of the history's order. Finding the right place in it for a
   script whose number has changed is only tested.
+- With `--to N`, it undoes every change above N and no other. It's never refused if the scripts
+  above N were the last to be applied, lie wholly above it and have undo scripts, so long as no
+  script is half-finished or halfway through a swap, and each applied one is in its place with its
+  text.
 - It never has an undo script that's named differently from the folder's script of that number.
   Comparing two names is only tested.
 - There's no plan to apply or to undo while a script is half-finished, or an applied one that's in
@@ -166,8 +186,8 @@ proofs know a change by its number, so they don't see the same work under anothe
 - Nothing blocks if no script is half-finished or halfway through a swap, and each applied one is in
   its place with its text.
 
-Only tested: that nothing else is refused; preferring a consolidated script; the order of repeat
-scripts; and the table.
+Only tested: that nothing else is refused; which script a refusal names; preferring a consolidated
+script; the order of repeat scripts; and the table.
 
 **Following**
 - What's proved of plans holds for a follower too, and only a follower is ever held.
@@ -191,6 +211,10 @@ that a follower never waits for its leader, and leaves it free while scripts run
 **Runs**
 - `apply` and `undo` carry out the plan that they made, from the journal that they have open. Its
   scripts run in order, each once, and none after one that failed. They succeed only if all did.
+- After an `undo --to N` that succeeds, the history has no change above N, and has all the others
+  that it had.
+- An `undo` whose plan is refused starts no script and records no event. Nor does an empty plan
+  record one.
 - The runner gets your arguments and then the path of the planned file, which has been read in that
   step and had the planned checksum.
 - A script starts only after its start has been added to the journal and synced. A run records it
