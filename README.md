@@ -160,31 +160,34 @@ you accepted, and `-` is one that the environment doesn't need.
 ## What's proved and what's tested
 
 The proofs are for any folder and journal, once they've been read. Reading them is only tested: the
-files' names and checksums, lists of originals, and a journal's lines. So is the command line. The
-proofs know a change by its number, so they don't see the same work under another number and text.
+files' names and checksums, lists of originals, a journal's lines, and noticing that it's damaged.
+So are the command line and what's printed, even by `plan` and `plan-undo`.
+
+The proofs go by the *history*, which is what the journal says has happened, and they know a change
+only by its number. So they don't see the same work under another number and text, or in a
+consolidated script that didn't list it when it ran. Nor do they see a file that a script includes.
 
 **Plans**
 - A script is never planned where any of its changes has been made, so a consolidated script is
   never planned on top of some of its originals.
 - A plan has every change that was asked for and is lacking, in order of number, as far as any that
-  it's held at. It has none past `--to`, and no late arrival unless that's allowed.
-- A full plan that isn't held has exactly the repeat scripts whose checksum isn't the recorded one.
-  No plan has one before a change that's lacking, unless the leader lacks that too.
+  it's held at. A consolidated script goes by its first number. A plan has no change past `--to`,
+  and no late arrival unless that's allowed.
+- Without `--to`, a plan that isn't held has exactly the repeat scripts that are due. No plan has
+  one before a change that's lacking, unless the leader lacks that too.
 - An undo's plan is the exact reverse of the history's order. Finding the right place in it for a
   script whose number has changed is only tested.
-- With `--to N`, it undoes every change above N and no other. It's never refused if the scripts
-  above N were the last to be applied, lie wholly above it and have undo scripts, so long as no
-  script is half-finished or halfway through a swap, and each applied one is in its place with its
-  text.
-- It never has an undo script that's named differently from the folder's script of that number.
-  Comparing two names is only tested.
-- There's no plan to apply or to undo while a script is half-finished, or an applied one that's in
-  the folder has another checksum or is halfway through a swap. Nor is there while one is missing,
-  unless that was accepted or a consolidated script lists all of its changes.
-- Nor is there while a single script that hasn't run has the text of an applied one, unless that one
-  is still in place or is recorded as a different change.
-- Nothing blocks if no script is half-finished or halfway through a swap, and each applied one is in
-  its place with its text.
+- With `--to N`, it undoes every change above N and no other.
+- It never has an undo script that's named differently from the folder's script of that number, if
+  the folder still has one. Comparing two names is only tested.
+- There's no plan to apply or to undo while a script is half-finished or edited, or a swap of
+  numbers is only partly resolved. Nor is there while an applied script is missing, unless that was
+  accepted or a consolidated script lists all of its changes.
+- Nor is there while a single script whose number isn't in effect has the text of an applied one,
+  unless that one is still in place too, or the two were resolved as different changes.
+- Nothing blocks if each applied script is still in the folder with its number and text, no script
+  is half-finished, and no swap is partly resolved. The plan for `undo --to N` is then never refused
+  if the scripts above N were the last to be applied, lie wholly above it and have undo scripts.
 
 Only tested: that nothing else is refused; which script a refusal names; preferring a consolidated
 script; the order of repeat scripts; and the table.
@@ -198,7 +201,7 @@ script; the order of repeat scripts; and the table.
 - Once it has the folder's changes that the leader has, it has every due repeat script, or is held
   at one that's due and isn't tried.
 - Without `--ahead`, `apply` plans by the journal of the leader that its own journal names. It reads
-  that once, after its own turn has come, and doesn't open it to write.
+  that once, after it has opened its own, and adds no event to it.
 - An `apply` that succeeds has a `held` line for each place where its plan is held. Printing a line
   is only tested.
 - `follow` and `unfollow` record the leader that you gave, in the follower's journal. That changes
@@ -215,17 +218,18 @@ that a follower never waits for its leader, and leaves it free while scripts run
   that it had.
 - An `undo` whose plan is refused starts no script and records no event. Nor does an empty plan
   record one.
-- The runner gets your arguments and then the path of the planned file, which has been read in that
-  step and had the planned checksum.
+- The runner gets your arguments and then the path of the planned file, which has just been read
+  again and had the planned checksum.
 - A script starts only after its start has been added to the journal and synced. A run records it
   as finished only if the runner exited with 0, and as not started exactly when the system said that
   the runner is missing, isn't a program, may not be run, or has a path or arguments it can't use.
 - No other code starts a program, and only a run, `resolve`, `follow` or `unfollow` adds an event to
   a journal.
 
-Only tested: what survives a kill, a power cut or a failing disk; that opening a journal only mends
-its last line; that runs take turns; signals; joining a file's name to its folder; and the runner's
-variables. A file that changes between that last read and the runner's own isn't noticed in time.
+Only tested: what survives a kill, a power cut or a failing disk; that reading a journal, such as a
+leader's, leaves it as it was; that opening one to write only mends its last line; that runs take
+turns; signals; joining a file's name to its folder; and the runner's variables. If a script changes
+after it's compared and before the runner reads it, that isn't noticed in time.
 
 **The history**
 - No change is in effect twice.
@@ -241,9 +245,10 @@ variables. A file that changes between that last read and the runner's own isn't
 - A script's new text is never accepted as a plain edit if it's that of an applied script which has
   left its place, unless the two are recorded as different changes.
 
-Only tested: which renumbered scripts are paired if several share a text; that a plain edit isn't
-taken for a swap, and finding a swap's other script; the name that a script blocks under; and the
-order in which scripts have to be resolved.
+Only tested: that whatever blocks can be resolved, in what order and under what name; which
+renumbered scripts are paired if several share a text; finding a swap's other script; and that a
+plain edit isn't taken for a swap. But an edit that gives a script the very text of an applied one
+that's edited or gone is taken for one, and that changes the order of undoing.
 
 **Checked at run time**
 - Each script's text is compared with the plan just before it starts.
