@@ -75,3 +75,90 @@ Also seen: a SIGTERM that came while the next script was being compared didn't k
 starting. The run stopped after it. That moment lasts under a second for a script of 1 GB.
 
 The open question in NOTES.md, on `undo --to` and a late arrival, behaves as it says there.
+
+## 2027-01-07, second review, at 85b49d4
+The code is the same as above, and bug 1 still happens. There are two more bugs. One needs a damaged
+disk, and the other only blocks an environment needlessly. The numbers go on from those above.
+
+### What was tried
+All on the built program, and mostly where the first review didn't look:
+- Journals, scripts and folders that can't be read or written, and limits on a file's size and on
+  open files.
+- 1,485 runs of `apply` with an error or a kill at one system call, each followed by another
+  `apply`. No script ran twice or was left out. A real power cut is still untried.
+- Each of the 4,896 bits of a journal flipped in turn. Twelve changed the plan with no refusal: four
+  in a list of originals (bug 2), and eight in the last line's ending (bug 1).
+- A real terminal, with a password prompt, Ctrl-Z, Ctrl-C, `Ctrl-\` and a hangup.
+- What the runner inherits: variables, limits, signals and closed streams. Runners that can't start.
+- A seven-minute script with two callers waiting, and a script that runs `runonce` elsewhere.
+- Lists of originals in UTF-16, after a byte order mark, with CR endings and in ordinary comments.
+  Scripts behind links inside their folder, names with `\`, `:` or `*`, and options given twice.
+- 500 environments with 2,000 changes, 1,000 repeat scripts and 191 nested consolidated scripts:
+  2.3 s for `status`. A journal of a million lines takes 0.5 s, a list of 200,000 originals 0.1 s,
+  and a script of 5 GB 16 s to apply.
+
+### Bugs
+**2. One flipped bit in a journal's list of originals makes a change run twice.** Unlike bug 1, this
+is in a whole line, which may be anywhere in the journal.
+
+    mkdir scripts
+    for n in 1 2 3; do echo "echo $n >> db" > scripts/${n}_a.sh; done
+    (echo '# runonce replaces: 1 2 3'; cat scripts/?_a.sh) > scripts/1-3_all.sh
+    runonce init p
+    runonce apply p --run sh
+    sed -i 's/\[1,2,3\]/[1,2,2]/' journals/p.journal    # 0x33 becomes 0x32
+    runonce apply p --run sh
+
+- The right answer: exit 2, saying that the journal is damaged at line 2. The program never writes
+  a list with a number twice, or one that doesn't end where its file's name says. NOTES.md says that
+  any damage but a torn last line is an error, README.md that a damaged journal stops every command,
+  and rule 1 that no change reaches an environment twice.
+- What it did: ran `3_a.sh` with no warning, and exited with 0, so `db` has 1 2 3 3. Before that,
+  `status` had two rows for `1-3_all.sh`, one `applied` and one `partial`. The lists `[1,3,3]`,
+  `[1,0,3]` and `[1,6,3]` are each one bit away too, and weren't refused as damaged either.
+
+**3. A runner that can't be started because its file is being written leaves the script
+half-finished.** That can happen while the runner is being installed or upgraded.
+
+    mkdir scripts
+    echo 'echo 1 >> db' > scripts/1_a.sh
+    runonce init p
+    cp /bin/sh runner
+    (exec 9>>runner; runonce apply p --run ./runner)
+    runonce apply p --run ./runner
+
+- The right answer: the first `apply` exits with 2 and leaves the script pending, and the second
+  runs it. NOTES.md says that a runner that can't be found or started leaves its script pending, and
+  not half-finished. README.md's list of such runners is narrower, and doesn't have this one.
+- What it did: printed `1_a.sh failed (it's busy), and is half-finished` and exited with 3, though
+  nothing had run. The second `apply` was refused. The same happened when the system was made to
+  refuse a new process for lack of memory. Nothing is lost, but someone has to `resolve` it.
+
+### Known gaps, for the owner to decide
+Each was seen, and could hurt a user. They follow from what README.md or NOTES.md says. The worst
+come first.
+
+11. **Consolidating an edited script lifts its block, with no `resolve`.** Scripts 1 and 2 are
+    applied. A fix is added to 2, which then blocks. Both go into `1-2_all`, and are deleted.
+    `apply` now runs script 3, and the state is `up to date`, but that environment never gets the
+    fix that a fresh one does. Should README.md say to resolve everywhere before deleting originals?
+12. **An undo script for a repeat script may run as a repeat script.** `views.repeat.undo.sh` is
+    refused, but `views.undo.repeat.sh` isn't. `apply` ran it just after `views.repeat.sh`, which
+    removed the view, and exited with 0. Should a name with both markers be refused?
+13. **After `kill -9`, a script that's called `half-finished` may still be at work.** The runner
+    dies, but what it started goes on, and the environment is free at once. With the script
+    `(sleep 2; echo 1 >> db); true`, there was nothing to see yet, so it was resolved as not done
+    and applied again, and `db` got both. Should README.md say to look for such processes first?
+14. **Accepting an edit that takes an original out of a consolidated script leaves it `covered`.**
+    This is gap 3 in reverse. `1-3_all` ran as `1 2 3`, is edited to do and list only `1 3`, and is
+    resolved as done. If change 2 was taken out by hand to match, script 2 never runs there, and the
+    state is `up to date`.
+
+Also seen, and smaller:
+- A caller that has waited 10 s for its turn prints `waiting for the lock on journals/p.journal: end
+  the run that has it`, and then something about WASI. That run may be healthy, and Ctrl-C there
+  leaves its script half-finished.
+- If a half-finished `1_a.sh` is renamed to `1_b.sh`, `status` calls `1_b.sh` half-finished, but
+  `resolve` says that it isn't. Only the old name works, which `plan` gives.
+- If staging is refreshed from a copy of production and its journal, staging follows itself. Every
+  new change there is `held`, with exit code 0, so it needs an `unfollow`.
