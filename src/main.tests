@@ -2,7 +2,8 @@
 import exec { Script }
 import tasks
 import server/scenarios {
-  CommandResult, read_file, remove_file, run_command, start_command, wait, write_file,
+  CommandResult, read_file, read_file_bytes, remove_file, run_command, start_command, wait,
+  write_file,
 }
 
 with scenarios
@@ -1090,5 +1091,27 @@ test "a release is rolled back in each environment, as far as its own scripts al
     expect undo("--to 30 --count 1")
       == stops(2, "--to and --count can't be used together (see --help)")
     expect ran() == ran_before + ["040_index.undo.sql", "030_cents.undo.sql"]
+  })
+}
+
+const staging_journal = "journals/staging.journal"
+
+// Gives staging this journal, which has to stop a command at that line and be left as it is.
+fn expect_damaged_at(line: Int, text: [u8]) {
+  write_file(staging_journal, text)
+  ran_before = ran()
+  outcome = run_command(each("apply staging --run db", "undo staging --run db", "status"))
+  expect outcome.exit_code == 2 and outcome.stdout == ""
+  expect outcome.stderr.starts_with("runonce: the journal of staging is damaged at line {line}: ")
+  expect ran() == ran_before and read_file_bytes(staging_journal) == copy text
+}
+
+test "a journal that ends in garbage is refused, and left as it is" {
+  with_staging(["1_a.sh", "2_b.sh", "3_c.sh"], () => {
+    _ = apply()
+    var text = read_file_bytes(staging_journal) else panic("init made it")
+    garbage: u8 = each(0xff, 'U')
+    for at in 320..text.size { text[at] = garbage }
+    expect_damaged_at(4, text)
   })
 }
