@@ -1,6 +1,6 @@
 import system { FakeDisk }
-import ./folder { Change, Source }
-import ./names { Number }
+import ./folder { Change, Numbers, Source }
+import ./names { Number, Span }
 
 with Fs, Disk, FileInfo, FileControl = FakeDisk.new()
 
@@ -73,12 +73,19 @@ test "any event is one line, which reads back, and is torn if it's cut short" (
   expect parse("a", concat([created, "\n", short])).entries.size == 1
 }
 
+// A script as the folder would have it.
+fn script(name: Str, text: Str, numbers: Numbers) -> Change {
+  span = Span { first: numbers[0], last: numbers[numbers.size - 1] }
+  source = Source { file: "{span.text()}_{name}", checksum: folder.checksum_of(text) }
+  Change { source, numbers }
+}
+
 // One history that has every kind of event and of step, whatever the names and the numbers are.
-fn every_kind(file: Text, reason: Text, low: Number) -> List<Event> {
-  one = Change { source: Source { file, checksum: "one" }, numbers: [low] }
-  two = Change { source: Source { file, checksum: "two" }, numbers: [low + 1] }
-  both = Change { source: Source { file, checksum: "both" }, numbers: [low + 2, low + 4] }
-  moved = Change { ..one, numbers: [low + 3] }
+fn every_kind(name: Text, reason: Text, low: Number) -> List<Event> {
+  one = script(name, "one", [low])
+  two = script(name, "two", [low + 1])
+  both = script(name, "both", [low + 2, low + 4])
+  moved = script(name, "one", [low + 3])
   [
     :started(:apply(one)),
     :finished,
@@ -94,8 +101,8 @@ fn every_kind(file: Text, reason: Text, low: Number) -> List<Event> {
     :marked_not_done,
     :told_apart(one, moved),
     :renumbered(one, moved),
-    :swapped(moved, Change { ..two, source: one.source }),
-    :edit_accepted(both.span(), two.source),
+    :swapped(moved, script(name, "one", two.numbers)),
+    :edit_accepted(both.span(), script(name, "edited", both.numbers).source),
     :removal_accepted(both.span()),
     :withdrawn(two.span()),
     :follows(none),
@@ -107,8 +114,8 @@ fn every_kind(file: Text, reason: Text, low: Number) -> List<Event> {
 // This leaves room for the numbers above it, up to the largest that a script can have.
 type Low = Number where it <= Int.max_value() - 4
 
-test "each kind of event is read back from the disk" (file: Text, reason: Text, low: Low) {
-  events = every_kind(file, reason, low)
+test "each kind of event is read back from the disk" (name: Text, reason: Text, low: Low) {
+  events = every_kind(name, reason, low)
   var past = History.new()
   create("journals", "a")
   for at, event in events {
@@ -168,7 +175,7 @@ test "zeros anywhere are refused, or hide no script that may have run" {
     :finished,
     start_of(1),
     :finished,
-    :withdrawn(names.Span { first: 1, last: 1 }),
+    :withdrawn(Span { first: 1, last: 1 }),
     :started(:repeat(source)),
     :failed(""),
     :marked_not_done,
@@ -183,5 +190,32 @@ test "zeros anywhere are refused, or hide no script that may have run" {
     kept = parse("a", text) catch Unusable.damaged(_, _, _) { continue }
     lost = written[kept.entries.size..]
     expect lost.size == 1 or not lost.any(event => event is :started(_))
+  }
+}
+
+fn journal_of(events: [Event]) -> Text {
+  line_for(:created) + events.map(event => line_for(event)).join("")
+}
+
+test "whatever byte fills a journal's last block from whatever place, that line is refused" {
+  whole = journal_of(every_kind("a", "exit code 1", 1)).bytes
+  garbage = u8(each(0..=255))
+  if garbage == '\n' { return }  // That makes whole lines, which have their own tests.
+
+  for from in 0..whole.size {
+    line = whole[..from].count(byte => byte == '\n') + 1
+    text = concat([whole[..from], List.filled(512, garbage)])
+    expect parse("a", text) fails Unusable.damaged("a", found, _) and found == line
+  }
+}
+
+test "one byte that's in no line is enough, wherever the last line is cut" {
+  garbage: u8 = each(0x01, 0x0b, 0x1f, 0xc0, 0xff)
+  for event in every_kind("é😀\n", "exit code 1", 1) {
+    line = line_for(event).bytes
+    for at in 0..line.size {
+      text = concat([created, "\n", line[..at], [garbage]])
+      expect parse("a", text) fails Unusable.damaged("a", 2, _)
+    }
   }
 }
