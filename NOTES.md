@@ -33,6 +33,7 @@ script.
 12. An `undo --to N` that succeeds leaves no change above N in effect, and it never undoes a change
     numbered N or lower. It makes no exception to rule 5.
 13. An undo that's refused runs nothing.
+14. A journal that the program wrote is still read, wherever a crash cut its last line.
 
 ## Other rules
 - Hidden files, names that end in `~` or begin with `README`, and subfolders that aren't named like
@@ -88,8 +89,10 @@ script.
   and `history` don't wait. Only runs that share the journal's file can take turns.
 - SIGINT, SIGTERM and SIGHUP wait for the runner, and then stop before the next script, with exit
   code 128 plus the signal's number. Ctrl-C at a terminal also reaches the runner.
-- A journal's torn last line is dropped, unless it has zeros and is over 200 bytes long. That and
-  any other damage is an error that names the line.
+- A journal's last line is dropped if it has zeros and is at most 200 bytes long, or if it's
+  unfinished and begins as one that the program could have written. A name or a failure's reason
+  there may be any text of up to 255 characters. Any other damage is an error that names the line,
+  and leaves the journal untouched. So are blanks in place of the last line's ending.
 - A journal doesn't mend itself after a failed sync. If a kill or a second fault leaves that line in
   place, a restart can lose it and later ones, and the journal is then refused. Its file is never
   replaced, so it may be hard-linked or mounted by itself.

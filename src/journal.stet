@@ -2,6 +2,7 @@
 import io
 import json { Json }
 import ./history { Environment, Event, History }
+import ./torn
 
 pub data Entry { at: Moment, event: Event }
 
@@ -133,6 +134,11 @@ fn parse(environment: Str, text: [u8]) -> Contents {
       fail Unusable.damaged(environment, line_number, "{e}")
     }
 
+    // JSON allows white space after a value, but here it has overwritten the lines that followed.
+    if rest is none and not line.ends_with("}") and not line.ends_with("}\r") {
+      fail Unusable.damaged(environment, line_number, "it ends in blanks")
+    }
+
     if not entries.is_empty() {
       past.record(entry.event) catch _ {
         fail Unusable.damaged(environment, line_number, "it contradicts the lines before it")
@@ -154,8 +160,9 @@ fn parse(environment: Str, text: [u8]) -> Contents {
 
 // A crash can leave the last line short, or with zeros in it. It's safe to drop such a line: no
 // script starts until its line is on the disk, and one whose end is lost counts as half-finished.
+// Any other bytes there may have overwritten whole lines.
 fn is_torn(line: [u8], rest: [u8]?) -> Bool {
-  after = rest else return true
+  after = rest else return line.has(0) or torn.is_unfinished_line(line)
   after.is_empty() and line.has(0)
 }
 

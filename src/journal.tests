@@ -61,16 +61,61 @@ test "a changed byte is read or refused, and never panics" (position: u16, byte:
   _ = parse("a", text) catch e { expect e is :damaged(_, _, _) }
 }
 
-test "any event is one line, which reads back, and is torn if it's cut short" (
-  event: Event,
-  at: u16,
-) {
+test "any event is one line, which reads back" (event: Event) {
   (line, rest) = line_for(event).cut('\n')
   expect rest == "" and not line.has(0)
   expect json.decode_saved<Entry>(line).event == event
+}
 
-  short = line.bytes[..Int(at) % line.size]
-  expect parse("a", concat([created, "\n", short])).entries.size == 1
+fn expect_torn_at_every_byte(event: Event) {
+  line = line_for(event).trim_end().bytes
+  for size in 0..line.size {
+    expect parse("a", concat([created, "\n", line[..size]])).size == created.size + 1
+  }
+}
+
+test "any event that the program could record is torn, wherever it's cut short" (event: Event) {
+  expect_torn_at_every_byte(made_real(event))
+}
+
+// Gives a generated event the names, checksums and numbers that real files can have.
+fn made_real(event: Event) -> Event {
+  match event {
+    :started(:apply(change)) => :started(:apply(real_change(change)))
+    :started(:undo(span, source)) => :started(:undo(span, real_source("{span.text()}_", source)))
+    :started(:repeat(source)) => :started(:repeat(real_source("", source)))
+    :failed(reason) => :failed(reason.first_bytes(255))
+    :not_started(reason) => :not_started(reason.first_bytes(255))
+    :follows(some(leader)) => :follows(leader.first_bytes(255))
+    :edit_accepted(span, source) => :edit_accepted(span, real_source("00{span.text()}_", source))
+    :renumbered(was, now) => :renumbered(real_single(was), real_change(now))
+    :told_apart(was, now) => :told_apart(real_single(was), real_change(now))
+    :swapped(was, now) => :swapped(real_single(was), real_change(now))
+    else => event
+  }
+}
+
+fn real_source(prefix: Str, source: Source) -> Source {
+  file = prefix + source.file
+  Source { file: file.first_bytes(255), checksum: folder.checksum_of(source.checksum) }
+}
+
+fn real_change(change: Change) -> Change {
+  numbers = Set.of(change.numbers).keys().sorted()
+  span = Change { ..change, numbers }.span()
+  Change { source: real_source("{span.text()}_", change.source), numbers }
+}
+
+// It may have another number than its name says, as after a swap.
+fn real_single(change: Change) -> Change {
+  Change { ..real_change(change), numbers: [change.span().last] }
+}
+
+test "so is each kind of event, with awkward names, the longest, and the largest numbers" {
+  name = each(`a"\` + "\n\u{1}\u{7f}é€😀", "é".repeat(255 - "9223372036854775805-".size * 2))
+  for event in every_kind(name, name, each(0, 97, Int.max_value() - 4)) {
+    expect_torn_at_every_byte(event)
+  }
 }
 
 // A script as the folder would have it.

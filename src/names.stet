@@ -31,7 +31,8 @@ pub fn role_of(file: Str) -> Role? {
   }
 }
 
-fn span_of(name: Str) -> Span? {
+// Returns the number or the range that the name begins with.
+pub fn span_of(name: Str) -> Span? {
   (digits, some(_)) = name.cut('_') else return none
   (from, to) = digits.cut('-')
   first = try parse_number(from)
