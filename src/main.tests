@@ -1115,3 +1115,12 @@ test "a journal that ends in garbage is refused, and left as it is" {
     expect_damaged_at(4, text)
   })
 }
+
+test "a journal with a damaged list of originals is refused, and left as it is" {
+  with_staging(["1_a.sh", "2_b.sh", "3_c.sh"], () => {
+    write_file("scripts/1-3_all.sh", "# runonce replaces: 1 2 3")
+    expect apply() == prints(["apply 1-3_all.sh"])
+    text = read_file(staging_journal) else panic("init made it")
+    expect_damaged_at(2, text.replace("[1,2,3]", "[1,2,2]"))
+  })
+}
