@@ -1,4 +1,5 @@
 import system { FakeDisk }
+import ./fixtures
 import ./folder { Change, Numbers, Source }
 import ./names { Number, Span }
 
@@ -262,5 +263,58 @@ test "one byte that's in no line is enough, wherever the last line is cut" {
       text = concat([created, "\n", line[..at], [garbage]])
       expect parse("a", text) fails Unusable.damaged("a", 2, _)
     }
+  }
+}
+
+// Each script in effect or unfinished, by its numbers alone.
+fn numbers_in(past: History) -> (List<Numbers>, Numbers?) {
+  running: Numbers? = if past.unfinished is some(:apply(change)) { change.numbers } else { none }
+  (past.applied.map(applied => applied.change.numbers), running)
+}
+
+// The scripts all have one text, so a damaged number can always be taken for another's. No list
+// has a gap, since a flip there could leave one that's plausible.
+test "any flipped bit is refused, or leaves the same changes in effect" {
+  (one, two, three) = (script("a", "", [1]), script("b", "", [2]), script("c", "", [3]))
+  (all, more) = (script("all", "", [4, 5, 6, 7]), script("more", "", [8, 9]))
+  ran = [one, two, three, all].flat_map(change => [Event.started(:apply(change)), :finished])
+  last: Event = each(
+    :started(:apply(more)),
+    :started(:undo(all.span(), all.source)),
+    :edit_accepted(two.span(), script("b", "edited", [2]).source),
+    :renumbered(two, script("b", "", [10])),
+    :told_apart(two, script("b", "", [10])),
+    :swapped(one, script("a", "", [2])),
+  )
+
+  whole = journal_of(ran + [last]).bytes
+  written = parse("a", whole).past
+  bit: u8 = each(1, 2, 4, 8, 16, 32, 64, 128)
+  for at in 0..whole.size {
+    var text = copy whole
+    text[at] ^= bit
+    found = parse("a", text) catch Unusable.damaged(_, _, _) { continue }
+    expect numbers_in(found.past) == numbers_in(written)
+  }
+}
+
+type Few = Number where it <= 4
+
+test "a script's line is read exactly if a folder could have had that script" (
+  first: Few,
+  last: Few,
+  numbers: List<Few>,
+) {
+  file = if first == last { "0{first}_a" } else { "{first}-{last}_a" }
+  list = each(numbers, [first] + numbers.first_items(2) + [last]).map(number => "{number}")
+  header = if first == last { "" } else { "runonce replaces: {list.join(" ")}" }
+  in_folder = fixtures.folder_of(["{file}={header}"]).changes.values()[0].numbers catch _ { [9] }
+
+  line = started.replace("1_a.sql", file).replace("[1]", "[{list.join(",")}]")
+  text = "{created}\n{line}{each("", "\n")}"
+  if in_folder.map(number => "{number}") == list {
+    expect parse("a", text).entries.size == 2
+  } else {
+    expect parse("a", text) fails Unusable.damaged("a", 2, _)
   }
 }
