@@ -93,6 +93,9 @@ script.
   unfinished and begins as one that the program could have written. A name or a failure's reason
   there may be any text of up to 255 characters. Any other damage is an error that names the line,
   and leaves the journal untouched. So are blanks in place of the last line's ending.
+- A journal's line is damaged if a script's numbers there repeat, are out of order, or don't begin
+  and end as its name says. That includes undo scripts and resolutions. But a resolution may name a
+  script just as an earlier swap left it, with its old name and another number.
 - A journal doesn't mend itself after a failed sync. If a kill or a second fault leaves that line in
   place, a restart can lose it and later ones, and the journal is then refused. Its file is never
   replaced, so it may be hard-linked or mounted by itself.

@@ -152,6 +152,12 @@ A journal that's damaged stops every command that reads it. If it ends in zeros 
 scripts that ran", restore it, or remove that line and compare the environment with `plan`. If it
 already has what `plan ENV --to N` lists, `apply ENV --to N --run true` records that as applied.
 
+An unfinished last line is only dropped if a crash could have left it: it's the beginning of a line
+that runonce writes, or it's short and has zeros. A line is also damaged if its script's numbers
+repeat, are out of order, or don't begin and end as that script's name says. **Damage that leaves a
+plausible journal can't be seen, and can make scripts run again.** That includes a journal that's
+cut short, and a number in the middle of a list that turns into another that fits there.
+
 In the table, `covered` means that other scripts made that script's changes, and `changed` that a
 repeat script is due. A consolidated script is `partial` where its remaining originals will run, and
 `stranded` where they're needed but are no longer in the folder. `removed` is a missing script that

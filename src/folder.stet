@@ -19,6 +19,12 @@ pub fn Change.span(self) -> Span {
 
 pub fn Change.is_any_above(self, last: Number) -> Bool { @numbers.any(number => number > last) }
 
+// Its numbers rise from the first in its name to the last, as those of a folder's scripts do.
+pub fn Change.is_well_numbered(self) -> Bool {
+  names.span_of(@source.file) == @span()
+    and every at in 1..@numbers.size { @numbers[at - 1] < @numbers[at] }
+}
+
 // The two scripts make no change in common.
 pub spec fn are_apart(one: Change, other: Change) -> Bool {
   every number in one.numbers { not other.numbers.has(number) }

@@ -101,6 +101,9 @@ spec fn Applied.moved_to(self, numbers: Numbers) -> Applied {
 // The event can't follow the ones before it.
 pub data Impossible {}
 
+// The event has a script whose numbers repeat, are out of order or aren't those in its name.
+pub data Misnumbered {}
+
 pub type History {
   pub readonly applied: List<Applied> = [],        // In the order that they ran.
   pub readonly numbers: Set<Number> = Set(),       // The changes that those scripts made.
@@ -251,6 +254,8 @@ pub fn History.record(edit self, event: Event) {
 
   claim if fails { identical(self, old self) }
 
+  if not @is_well_numbered(event) { fail Misnumbered {} }
+
   match event {
     :created => fail Impossible {}
     :started(step) => {
@@ -296,6 +301,18 @@ spec fn History.is_repeat_ended_by(self, event: Event) -> Bool {
 spec fn History.has_same_repeats(self, other: History, but: Text) -> Bool {
   every file: Text {
     file == but or @repeated.get(file) == other.repeated.get(file)
+  }
+}
+
+fn History.is_well_numbered(self, event: Event) -> Bool {
+  match event {
+    :started(:apply(change)) => change.is_well_numbered()
+    :started(:undo(span, source)) | :edit_accepted(span, source) =>
+      names.span_of(source.file) == span
+    // A swap leaves the other script with its old name and a new number, until that's resolved.
+    :renumbered(was, now) | :told_apart(was, now) | :swapped(was, now) => now.is_well_numbered()
+      and (was.is_well_numbered() or @applied.any(applied => applied.change == was))
+    else => true
   }
 }
 

@@ -140,8 +140,11 @@ fn parse(environment: Str, text: [u8]) -> Contents {
     }
 
     if not entries.is_empty() {
-      past.record(entry.event) catch _ {
-        fail Unusable.damaged(environment, line_number, "it contradicts the lines before it")
+      past.record(entry.event) catch e {
+        fail Unusable.damaged(environment, line_number, match e {
+          history.Impossible(_) => "it contradicts the lines before it"
+          history.Misnumbered(_) => "its script's numbers don't run in order as its name says"
+        })
       }
     } else if entry.event is not :created {
       break

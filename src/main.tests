@@ -1124,3 +1124,23 @@ test "a journal with a damaged list of originals is refused, and left as it is" 
     expect_damaged_at(2, text.replace("[1,2,3]", "[1,2,2]"))
   })
 }
+
+test "a script that a swap left with another's number is read back under its old name" {
+  with_staging(["1_a", "2_b"], () => {
+    _ = apply()
+    write_file("moved/1_b", "2_b")
+    write_file("moved/3_a", "1_a")
+    expect resolve("3_a --scripts moved", "not-done").exit_code == 0
+    expect resolve("1_b --scripts moved", "done").exit_code == 0
+
+    write_file("later/1_b", "2_b")
+    write_file("later/4_a", "1_a")
+    expect resolve("4_a --scripts later", "done") == prints(["resolved 4_a"])
+    expect apply("--scripts later") == prints(["nothing to do"])
+
+    text = read_file(staging_journal) else panic("init made it")
+    was = `"1_a","checksum":"` + folder.checksum_of("1_a") + `"},"numbers":[2]`
+    expect text.count(was) == 1
+    expect_damaged_at(8, text.replace(was, was.replace("1_a", "5_a")))
+  })
+}
