@@ -1144,3 +1144,24 @@ test "a script that a swap left with another's number is read back under its old
     expect_damaged_at(8, text.replace(was, was.replace("1_a", "5_a")))
   })
 }
+
+test "an original that a consolidated script doesn't list is late, even in a fresh environment" {
+  with_follower(["1_a.sh", "2_b.sh", "3_c.sh"], () => {
+    write_file("scripts/1-3_all.sh", "# runonce replaces: 1 3")
+    refusal = stops(
+      1,
+      "2_b.sh is a late arrival: 1-3_all.sh would make a higher number first, and doesn't list it\n"
+        + "runonce: check that list first, since a forgotten original would be made twice\n"
+        + "runonce: to run late arrivals out of order, pass --allow-late",
+    )
+
+    expect run_command(each("plan staging", "apply staging --run db")) == refusal
+    expect ran() == []
+    expect run_command("status staging").stdout.contains("2_b.sh        pending\n")
+
+    both = prints(["apply 1-3_all.sh", "apply 2_b.sh"])
+    expect apply("--allow-late") == both
+    expect plan_or_apply() == refusal
+    expect apply_production("--allow-late") == both
+  })
+}
