@@ -124,7 +124,7 @@ fn Model.apply(self, last: Int, allows_late: Bool) -> List<Run>? {
       continue
     }
 
-    if not allows_late and @made().any(earlier => earlier > number) { return none }
+    if not allows_late and made.any(earlier => earlier > number) { return none }
     script = try makers.first_where(maker => maker.makes.all(n => n <= last and not made.has(n)))
     runs.push(:change(script, @present[script]))
     made.extend(script.makes)
@@ -158,7 +158,7 @@ fn Model.follow(self, leader: Model, last: Int, allows_late: Bool) -> Followed? 
 
   for number in wanted {
     if made.has(number) { continue }
-    if not allows_late and @made().any(earlier => earlier > number) { return none }
+    if not allows_late and made.any(earlier => earlier > number) { return none }
     script = try tried.first_where(
       maker => maker.makes.has(number) and maker.makes.all(n => wanted.has(n) and not made.has(n))
     )

@@ -417,6 +417,19 @@ pub fn forward(scripts: Folder, past: History, scope: Scope, leader: Leader? = n
     }
   }
 
+  // Unless it is, no change is made after a higher one, from an earlier run or from this one.
+  claim if succeeds and not scope.allows_late {
+    every at, step in result.steps {
+      if step is :apply(change) {
+        every number in change.numbers {
+          every made: Number {
+            if past.numbers.has(made) or is_planned(made, result.steps[..at]) { made < number }
+          }
+        }
+      }
+    }
+  }
+
   // No repeat script runs before a change, whether that's in this plan or left for later, unless
   // the leader lacks that change too.
   claim if succeeds {
