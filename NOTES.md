@@ -34,6 +34,8 @@ script.
     numbered N or lower. It makes no exception to rule 5.
 13. An undo that's refused runs nothing.
 14. A journal that the program wrote is still read, wherever a crash cut its last line.
+15. Without `--allow-late`, `apply` never makes a change after a higher-numbered one that's in
+    effect, even within one run.
 
 ## Other rules
 - Hidden files, names that end in `~` or begin with `README`, and subfolders that aren't named like
@@ -50,7 +52,8 @@ script.
 - A script that exits with an error is half-finished, since only its runner could know whether it
   left anything behind.
 - A consolidated script takes the place of its first original. A change inside its range that it
-  doesn't list runs after it.
+  doesn't list runs after it, as a late arrival. If several would run before that change and reach
+  past it, the refusal names the one that reaches furthest.
 - Accepting an edit of a consolidated script doesn't change which originals count as applied. If
   it adds one that isn't in the folder, the script shows as `stranded` until that's put back.
 - A consolidated script's originals may be deleted. An environment that has only some of them then

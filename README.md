@@ -115,9 +115,14 @@ as damaged.
 
 ## When it refuses
 
-A *late arrival* has a lower number than one that's applied. It stops `apply` unless you pass
-`--allow-late`. The scripts below stop both `apply` and `undo`. Put an edited or missing one back as
-it was, or look at the environment and tell `resolve` what you found.
+A *late arrival* has a lower number than one that's applied, or than one that the same plan would
+make before it. It stops `apply` unless you pass `--allow-late`, even in a follower. The second kind
+lies inside the range of a consolidated script that doesn't list it, and the table shows it as
+`pending`. **runonce can't tell a forgotten original from a real late arrival, so check the list
+before you pass `--allow-late`.** Otherwise that change may be made twice.
+
+The scripts below stop both `apply` and `undo`. Put an edited or missing one back as it was, or look
+at the environment and tell `resolve` what you found.
 
 | The script is | `--as done` | `--as not-done` |
 |-|-|-|

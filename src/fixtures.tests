@@ -16,10 +16,10 @@ pub fn run_all(edit past: History, steps: [Step]) {
   }
 }
 
-// The history of an environment that has had a full `apply` of this folder.
+// The history of an environment that has had a full `apply --allow-late` of this folder.
 pub fn history_after(entries: [Str]) -> History {
   var past = History.new()
-  steps = plan.forward(folder_of(entries), past, plan.Scope {}).steps
+  steps = plan.forward(folder_of(entries), past, plan.Scope { allows_late: true }).steps
   run_all(edit past, steps)
   past
 }

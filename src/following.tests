@@ -52,7 +52,9 @@ test "a change that no tried script can make is refused" {
 test "a tried consolidated script doesn't reach past the stop" {
   entries: [Str] = ["1-3_all=runonce replaces: 1 3", "2_late"]
   expect planned(entries, fresh, history_after(entries[..1])) fails Refusal.untried("staging", [1])
-  expect planned(entries, fresh, history_after(entries)) == ["1-3_all", "2_late"]
+  expect planned(entries, fresh, history_after(entries), Scope { allows_late: true })
+    == ["1-3_all", "2_late"]
+  expect planned(entries, fresh, history_after(entries)) fails Refusal.late([], [_])
   expect planned(entries, fresh, fresh) == ["held 1"]
 }
 
@@ -66,7 +68,7 @@ test "only a late arrival that would run has to be allowed" {
   expect planned(entries, past, history_after(["2_b", "3_c"])) == ["held 1"]
 
   staging = history_after(["1_a", "3_c"])
-  expect planned(entries, past, staging) fails Refusal.late(["1_a"])
+  expect planned(entries, past, staging) fails Refusal.late(["1_a"], [])
   expect planned(entries, past, staging, Scope { allows_late: true }) == ["1_a", "held 2"]
 }
 

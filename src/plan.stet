@@ -53,9 +53,19 @@ const how_to_resolve: Text =
 
 fn how_to_go_ahead(leader: Str) -> Text { "to ignore {leader} this once, pass --ahead" }
 
+// A script inside the range of a consolidated one that doesn't list it, and that would run first.
+pub data Unlisted { file: Text, consolidated: Text }
+
+fn Unlisted.message(self) -> Text {
+  "{@file} is a late arrival: {@consolidated} would make a higher number first, and doesn't list it"
+}
+
+const how_to_check_list: Text =
+  "check that list first, since a forgotten original would be made twice"
+
 pub type Refusal =
   | blocked(List<Blocker>)
-  | late(files: List<Text>)
+  | late(files: List<Text>, unlisted: List<Unlisted>)
   | stranded(consolidated: Text, missing: List<Number>)
   | leader_blocked(leader: Text, found: List<Blocker>)
   | leader_running(leader: Text, file: Text)
@@ -68,9 +78,12 @@ pub type Refusal =
 pub fn Refusal.lines(self) -> List<Text> {
   match self {
     :blocked(found) => found.map(blocker => blocker.message()) + [how_to_resolve]
-    :late(files) => files.map(
-      file => "{file} arrived late: a higher number has already been applied"
-    ) + ["to run late arrivals out of order, pass --allow-late"]
+    :late(files, unlisted) => {
+      var lines = files.map(file => "{file} arrived late: a higher number has already been applied")
+      lines.append(unlisted.map(each => each.message()))
+      if not unlisted.is_empty() { lines.push(how_to_check_list) }
+      lines + ["to run late arrivals out of order, pass --allow-late"]
+    }
     :stranded(consolidated, missing) => [
       "{consolidated} can only run whole, and these of its originals are needed but aren't in the "
         + "folder: {missing.map(number => "{number}").join(", ")}",
@@ -591,7 +604,32 @@ fn refuse_if_untried(leader: Leader, numbers: [Number]) {
 fn refuse_if_late(changes: [Change], past: History) {
   highest = past.highest_number()
   late = changes.filter(change => is_late(change, highest))
-  if not late.is_empty() { fail Refusal.late(late.map(change => change.source.file)) }
+  unlisted = unlisted_in(changes)
+  if not late.is_empty() or not unlisted.is_empty() {
+    fail Refusal.late(late.map(change => change.source.file), unlisted)
+  }
+}
+
+// Returns the scripts that would run after one that reaches a higher number. They run in order of
+// their first numbers, so that one is always consolidated.
+fn unlisted_in(changes: [Change]) -> List<Unlisted> {
+  claim if result.is_empty() {
+    every later in 0..changes.size {
+      every earlier in 0..later { changes[earlier].span().last <= changes[later].span().first }
+    }
+  }
+
+  var found = List<Unlisted>(), furthest: Size = 0
+  for at in 1..changes.size {
+    (change, earlier) = (changes[at], changes[furthest])
+    if is_late(change, earlier.span().last) {
+      found.push(Unlisted { file: change.source.file, consolidated: earlier.source.file })
+    }
+
+    if change.span().last > earlier.span().last { furthest = at }
+  }
+
+  found
 }
 
 // How far back an `undo` goes.

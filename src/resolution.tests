@@ -54,7 +54,7 @@ test "accepting a longer list of originals doesn't count the new one as applied"
     edit past,
     "1-3_all",
     :done,
-  ) fails plan.Refusal.late(["2_b"])
+  ) fails plan.Refusal.late(["2_b"], [])
 }
 
 // Resolves the file, and returns what still blocks.
@@ -77,9 +77,10 @@ test "a renumbered script keeps its place for undoing, and makes no repeat scrip
 
 test "a renumbered script's old number is free" {
   var past = history_after(["1_a=a", "2_b=b"])
-  expect plan_after(["1_a=a", "2_c=c", "3_b=b"], edit past, "3_b", :done) fails plan.Refusal.late([
-    "2_c",
-  ])
+  expect plan_after(["1_a=a", "2_c=c", "3_b=b"], edit past, "3_b", :done) fails plan.Refusal.late(
+    ["2_c"],
+    [],
+  )
   expect plan_after(["1_a=a", "2_b=b", "3_c=c"], edit past, "2_b", :done) == ["3_c"]
 }
 
