@@ -1165,3 +1165,14 @@ test "an original that a consolidated script doesn't list is late, even in a fre
     expect apply_production("--allow-late") == both
   })
 }
+
+test "a script that's marked both undo and repeat is refused, and never runs" {
+  with_staging(["views.repeat.sh", "views.undo.repeat.sh"], () => {
+    expect run_command(each("list", "apply staging --run db")) == stops(
+      2,
+      "views.undo.repeat.sh is marked both undo and repeat, but repeat scripts are never undone",
+    )
+
+    expect ran() == []
+  })
+}
