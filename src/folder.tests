@@ -63,3 +63,30 @@ test "an undo script is accepted exactly if its script's name begins with its ow
   check_pair(common + [undo_part], common + [script_part] + extensions)
   check_pair([script_part] + common + [undo_part], [script_part] + common)
 }
+
+// What follows one of a name's dots.
+table Marker   | text: Str | means: Str {
+  undo         | "undo"    | "undo"
+  upper_undo   | "UNDO"    | "undo"
+  repeat       | "repeat"  | "repeat"
+  title_repeat | "Repeat"  | "repeat"
+  extension    | "sh"      | ""
+  only_begins  | "undone"  | ""
+}
+
+test "a file that's marked undo is never run by apply, and one that's marked repeat never by undo" {
+  stem = each("views", "undo", "repeat", "1_a", "1_undo")
+  markers = List.filled_by(each(1..=4), _ => each(Marker.all))
+  file = stem + markers.map(marker => ".{marker.text}").join("")
+  meanings = markers.map(marker => marker.means)
+
+  // The consolidated script gives any undo script something to undo.
+  found = folder_of([one_two, file]) catch e {
+    expect e.message().starts_with("{file} ")
+    expect markers is not [:repeat] | [:repeat, :extension]
+    return
+  }
+
+  if meanings.has("undo") { expect found.undos.size == 1 }
+  if meanings.has("repeat") { expect found.repeats.size == 1 }
+}
