@@ -36,6 +36,9 @@ The last command prints:
 | `001-020_name.sql` | A consolidated script. It may have a `001-020_name.undo.sql`. |
 | `name.repeat.sql` | Runs whenever its text has changed. These run after all changes, by name. |
 
+A repeat script has no undo script. The folder is refused if a name has both `undo` and `repeat`, in
+any order or case, among the parts that follow its dots. `undo.repeat.sh` is just a repeat script.
+
 An undo script has to be named after its script, or the folder is refused. Its name lies between its
 first `_` and `.undo`. What follows the first `_` of the script with that number or range has to be
 that name, in the same case, alone or followed by a dot and anything else. So `7_name.undo.sh` suits

@@ -64,6 +64,7 @@ spec fn are_named_alike(undos: Map<Span, Source>, changes: Map<Span, Change>) ->
 
 pub type Invalid =
   | bad_name(file: Text)
+  | undo_and_repeat(file: Text)
   | same_number(file: Text, other: Text)
   | stray_undo(file: Text)
   | misnamed_undo(file: Text, script: Text)
@@ -74,6 +75,8 @@ pub type Invalid =
 pub fn Invalid.message(self) -> Text {
   match self {
     :bad_name(file) => "{file} isn't named like a script, such as 001_name.sql or name.repeat.sql"
+    :undo_and_repeat(file) =>
+      "{file} is marked both undo and repeat, but repeat scripts are never undone"
     :same_number(file, other) => "{file} and {other} have the same number"
     :stray_undo(file) => "{file} has no script to undo"
     :misnamed_undo(file, script) => "{file} isn't named after {script}, which has its number"
@@ -102,6 +105,7 @@ pub fn Folder.of<E>(files: [Text], read_file: fn(Str) -> List<u8> fails E) -> Fo
         undos[span] = source
       }
       :repeat => repeats.push(source)
+      :undo_and_repeat => fail Invalid.undo_and_repeat(file)
     }
   }
 

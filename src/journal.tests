@@ -318,3 +318,15 @@ test "a script's line is read exactly if a folder could have had that script" (
     expect parse("a", text) fails Unusable.damaged("a", 2, _)
   }
 }
+
+test "a line about a script that's marked both undo and repeat is still read, whole or torn" {
+  change = script("a", "", [1])
+  step: history.Step = each(
+    :repeat(Source { ..change.source, file: "views.undo.repeat.sh" }),
+    :undo(change.span(), Source { ..change.source, file: "1_a.repeat.undo.sh" }),
+  )
+
+  text = journal_of([:started(:apply(change)), :finished, :started(step)])
+  expect parse("a", text).past.unfinished == step
+  expect_torn_at_every_byte(:started(step))
+}

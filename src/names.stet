@@ -13,7 +13,11 @@ pub fn Span.text(self) -> Text {
 
 pub fn Span.is_consolidated(self) -> Bool { @first < @last }
 
-pub type Role = change(Span) | undo(Span) | repeat
+pub type Role =
+  | change(Span)
+  | undo(Span)
+  | repeat
+  | undo_and_repeat  // It's named like a script, but can't be run as either.
 
 // Returns true for hidden files, editors' backups and documentation, which are never scripts.
 pub fn is_ignored(file: Str) -> Bool {
@@ -23,10 +27,14 @@ pub fn is_ignored(file: Str) -> Bool {
 // Returns none if the name isn't a script's. A marker comes just before the extension, if there is
 // one, so that a stray 1_a.undo.sql.bak is neither run nor taken for a change.
 pub fn role_of(file: Str) -> Role? {
-  match file.split('.').list() {
+  parts = file.split('.').list()
+  after_dots = parts[1..].map(part => part.lower_ascii())
+  if after_dots.has("undo") and after_dots.has("repeat") { return :undo_and_repeat }
+
+  match parts {
     [name, .., "undo"] | [name, .., "undo", _] => :undo(try span_of(name))
     [_, .., "repeat"] | [_, .., "repeat", _] => :repeat
-    parts if parts.any(part => part.lower_ascii() is "undo" | "repeat") => none
+    _ if parts.any(part => part.lower_ascii() is "undo" | "repeat") => none
     else => :change(try span_of(file))
   }
 }
@@ -62,6 +70,8 @@ expect role_of(each("7_a.undo.sql", "7_a.undo", "7_v1.2.undo.sh"))
 expect role_of(each("7_a.undo.sql.bak", "7_a.UNDO.sql", "a.undo.sql", "undo")) is none
 expect role_of(each("views.repeat.sql", "views.repeat", "7_views.repeat.sql")) == :repeat
 expect role_of(each("views.repeat.sql.bak", "7_views.Repeat.sql", "repeat.sql")) is none
+expect role_of("undo.repeat.sh") == :repeat
+expect role_of(each("a.undo.repeat.sh", "1_a.repeat.undo", "a.repeat.UNDO")) == :undo_and_repeat
 expect role_of("001-020_all.sql") == :change(Span { first: 1, last: 20 })
 expect role_of(each("2-2_a", "2-1_a", "1-_a", "2027-01-06_a")) is none
 expect is_ignored(each(".keep", "1_a.sql~", "README.md"))
