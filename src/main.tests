@@ -1176,3 +1176,17 @@ test "a script that's marked both undo and repeat is refused, and never runs" {
     expect ran() == []
   })
 }
+
+test "scripts in a subfolder are refused, and never passed over" {
+  (file, problem): (Str, Str) = each(
+    ("billing/005_tax.sh", "billing holds 005_tax.sh"),
+    ("billing/later/005_tax.sh", "billing/later holds 005_tax.sh"),
+    ("2027-01-06-120000_users/up.sh", "2027-01-06-120000_users is numbered like a script"),
+  )
+
+  with_staging(["1_a.sh", file], () => {
+    expect run_command(each("apply staging --run db", "plan staging", "status", "list"))
+      == stops(2, "the subfolder {problem}, but scripts in subfolders never run")
+    expect ran() == []
+  })
+}
