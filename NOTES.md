@@ -1,6 +1,9 @@
 # Notes
 
 ## Open questions about the spec
+- **Should a subfolder whose name begins with a digit be refused at any depth, or only at the top?**
+  It's refused at any depth, so that `billing/2027-01-06_users/up.sh` isn't passed over. But that
+  also refuses `data/2027/rates.csv`, until `2027` is renamed.
 - **What should `undo --to N` do when a late arrival is in the way?** Say 10, 30 and then the late
   20 were applied. `--to 20` has to undo 30 and keep 20, but rule 5 would undo 20 first. So it's
   refused, and names both. `undo --to 10` and then `apply --to 20` get there. The other reading
@@ -36,11 +39,16 @@ script.
 14. A journal that the program wrote is still read, wherever a crash cut its last line.
 15. Without `--allow-late`, `apply` never makes a change after a higher-numbered one that's in
     effect, even within one run.
+16. A file that's named like a script is never passed over in silence, unless it or a subfolder
+    above it has an ignored name.
 
 ## Other rules
-- Hidden files, names that end in `~` or begin with `README`, and subfolders that aren't named like
-  a script are ignored. Any other file that isn't named like a script is an error.
-- So is a link to a subfolder, and a script or a journal that's a link to outside its folder.
+- In a subfolder, a link counts as a file with the link's own name, and a name that's marked both
+  `undo` and `repeat` counts as a script's. A subfolder that can't be read is an error, unless it's
+  ignored.
+- At the folder's top, a file that's neither ignored nor named like a script is an error.
+- So is a subfolder there that's named like a repeat script, a link to a subfolder, and a script or
+  a journal that's a link to outside its folder.
 - So are two scripts with one number, an undo script with nothing to undo, and two consolidated
   scripts that partly overlap. One may lie wholly inside another, and the larger is preferred.
 - A script is known by its number, so the rest of its name may change along with its undo script's.

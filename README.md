@@ -53,6 +53,12 @@ after the numbers is refused.
 It runs only where none of its originals was applied. Elsewhere the remaining originals run, so keep
 those until every environment has them.
 
+Scripts in subfolders never run. So the folder is refused if, at any depth, a subfolder's name
+begins with a digit or a subfolder holds a file that's named like a script. Other subfolders, such
+as one with `helpers.sql`, are passed over, and links inside them aren't followed. Names that begin
+with `.` or `README`, or end in `~`, are ignored at every depth, with all that's in them. So you can
+keep old scripts in a hidden subfolder, such as `.archive`.
+
 ## Commands
 
 | Command | What it does |

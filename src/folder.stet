@@ -71,6 +71,8 @@ pub type Invalid =
   | bad_originals(file: Text, span: Span)
   | not_consolidated(file: Text)
   | overlap(file: Text, other: Text)
+  | numbered_subfolder(subfolder: Text)
+  | in_subfolder(subfolder: Text, file: Text)
 
 pub fn Invalid.message(self) -> Text {
   match self {
@@ -86,6 +88,10 @@ pub fn Invalid.message(self) -> Text {
     :not_consolidated(file) => "{file} lists originals, so it needs a name such as 001-020_name.sql"
     :overlap(file, other) =>
       "{file} and {other} share an original, but neither has all of the other's"
+    :numbered_subfolder(subfolder) =>
+      "the subfolder {subfolder} is numbered like a script, but scripts in subfolders never run"
+    :in_subfolder(subfolder, file) =>
+      "the subfolder {subfolder} holds {file}, but scripts in subfolders never run"
   }
 }
 

@@ -1190,3 +1190,16 @@ test "scripts in a subfolder are refused, and never passed over" {
     expect ran() == []
   })
 }
+
+test "helpers and ignored names in subfolders are passed over, beside a torn journal" {
+  beside: [Str] = [
+    "include/helpers.sql", "include/4_d.sh~", "include/.old/5_e.sh", ".archive/6_f.sh",
+  ]
+  with_staging(["1_a.sh", "2_b.sh", "3_c.sh", "undo.repeat.sh"] + beside, () => {
+    _ = apply("--to 1")
+    write_file("scripts/1-3_all.sh", "# runonce replaces: 1 3")
+    text = read_file(staging_journal) else panic("init made it")
+    write_file(staging_journal, text + applied_lines("2_b.sh", 2, "2_b.sh")[..100])
+    expect apply() == prints(["apply 2_b.sh", "apply 3_c.sh", "repeat undo.repeat.sh"])
+  })
+}

@@ -24,6 +24,8 @@ pub fn is_ignored(file: Str) -> Bool {
   file.starts_with(".") or file.ends_with("~") or file.starts_with("README")
 }
 
+pub fn begins_with_digit(name: Str) -> Bool { name.get(0) is some('0'..='9') }
+
 // Returns none if the name isn't a script's. A marker comes just before the extension, if there is
 // one, so that a stray 1_a.undo.sql.bak is neither run nor taken for a change.
 pub fn role_of(file: Str) -> Role? {

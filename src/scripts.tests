@@ -60,3 +60,13 @@ test "a script at any depth is refused unless a name hides it, and other files a
 }
 
 test "so it is in any tree" (tree: List<Nested>) { check_tree(tree) }
+
+test "a subfolder that can't be read isn't taken for an empty one, unless it's ignored" {
+  Fs.files["scripts/include/.old/5_tax.sh"] = []
+  Fs.denied = ["scripts/include/.old/5_tax.sh"]  // Listing .old would have to look this up.
+  expect load("scripts").changes.is_empty()
+
+  Fs.files["scripts/include/new/5_tax.sh"] = []
+  Fs.denied = [each("scripts/include", "scripts/include/new")]
+  expect load("scripts") fails io.Error { reason: :denied, .. }
+}

@@ -85,3 +85,17 @@ expect_lines out 'apply 5_five.sh' 'staging follows production' \
 # Nor does a follower wait for its leader, or script 6 would never end.
 expect_exit 0 apply staging --run sh --ahead
 grep -q 'staging is running 6_six.sh$' refusal
+
+# A link inside a subfolder isn't followed, wherever it leads. But its own name counts.
+mkdir -p linked/include linked/.old
+touch linked/1_a.sh linked/.old/2_b.sh
+ln -s ../.old linked/include/2027
+ln -s ../../scripts linked/include/outside
+ln -s . linked/include/itself
+ln -s nowhere linked/include/broken
+ln -s linked link
+expect_exit 0 --scripts link list
+expect_lines out 1_a.sh
+ln -s ../.old/2_b.sh linked/include/2_b.sh
+expect_exit 2 --scripts link list
+grep -q 'the subfolder include holds 2_b.sh' err
