@@ -4,10 +4,6 @@
 - **Should a subfolder whose name begins with a digit be refused at any depth, or only at the top?**
   It's refused at any depth, so that `billing/2027-01-06_users/up.sh` isn't passed over. But that
   also refuses `data/2027/rates.csv`, until `2027` is renamed.
-- **What should `undo --to N` do when a late arrival is in the way?** Say 10, 30 and then the late
-  20 were applied. `--to 20` has to undo 30 and keep 20, but rule 5 would undo 20 first. So it's
-  refused, and names both. `undo --to 10` and then `apply --to 20` get there. The other reading
-  would undo 30 from under 20, as an exception to rule 5.
 
 ## Rules that must always hold
 Only a script's text shows a renumbering. So rules 1, 2, 3, 5 and 8 don't reach one where the script
