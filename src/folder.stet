@@ -30,6 +30,11 @@ pub spec fn are_apart(one: Change, other: Change) -> Bool {
   every number in one.numbers { not other.numbers.has(number) }
 }
 
+// Its first and last numbers are its lowest and highest.
+pub spec fn is_within_span(numbers: Numbers) -> Bool {
+  every number in numbers { numbers[0] <= number <= numbers[numbers.size - 1] }
+}
+
 pub spec fn are_in_order(changes: [Change]) -> Bool {
   every later in 0..changes.size {
     every earlier in 0..later { changes[earlier].span().first <= changes[later].span().first }
@@ -48,6 +53,7 @@ pub type Folder {
   }
 
   claim every span, change in @changes { change.span() == span }
+  claim every _, change in @changes { is_within_span(change.numbers) }
   claim are_in_order(@changes.values())
   claim every number, span in @outermost {
     @changes.get(span) is some(change) and change.numbers.has(number)
@@ -101,6 +107,8 @@ pub fn checksum_of(text: [u8]) -> Text { codec.hex(sha256.sha256(text)) }
 pub fn Folder.of<E>(files: [Text], read_file: fn(Str) -> List<u8> fails E) -> Folder {
   var changes = List<Change>(), undos = Map<Span, Source>(), repeats = List<Source>()
   for file in files {
+    invariant every change in changes { is_within_span(change.numbers) }
+
     role = names.role_of(file) else fail Invalid.bad_name(file)
     text = read_file(file)
     source = Source { file, checksum: checksum_of(text) }
@@ -125,6 +133,8 @@ pub fn Folder.of<E>(files: [Text], read_file: fn(Str) -> List<u8> fails E) -> Fo
 }
 
 fn numbers_of(file: Str, span: Span, text: [u8]) -> Numbers {
+  claim if succeeds { is_within_span(result) }
+
   listed = originals.listed_in(text)
   if not span.is_consolidated() {
     if listed != [] { fail Invalid.not_consolidated(file) }
@@ -217,6 +227,9 @@ fn in_running_order(take changes: List<Change>) -> Map<Span, Change> {
   }
 
   claim if succeeds { are_in_order(result.values()) }
+  claim if succeeds {
+    every _, change in result { (old changes).has(change) }
+  }
 
   changes.sort_by(change => (change.span().first, -change.numbers.size))
   spec sorted = changes

@@ -330,6 +330,7 @@ fn History.position_of_text(self, was: Change, now: Change) -> Size {
 
 fn History.take_out(edit self, at: Size) {
   proved require @unfinished is none
+  claim @applied == (old @applied).without(at) and @repeated.is_empty()
 
   for number in @applied.remove(at).change.numbers { @numbers.swap_remove(number) }
 
@@ -339,6 +340,12 @@ fn History.take_out(edit self, at: Size) {
 
 fn History.renumber(edit self, at: Size, now: Change) {
   proved require @unfinished is none and at < @applied.size
+  claim if succeeds {
+    @applied
+      == (old @applied).with_item_at(at, (old @applied)[at].accepted_as(now.source, now.numbers))
+  } else {
+    identical(self, old self)
+  }
 
   if @has_any(now.numbers) { fail Impossible {} }
 

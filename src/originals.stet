@@ -9,6 +9,8 @@ const separators = ascii_set(" \t\r,")
 // They're sorted, and none is repeated. Returns none if anything else follows the keyword, apart
 // from the end of the comment.
 pub fn listed_in(text: [u8]) -> List<Number>? {
+  claim if result is some(listed) { listed.is_sorted() }
+
   var numbers = List<Number>()
   for line in text.split('\n') {
     (_, some(rest)) = line.cut_bytes(keyword) else continue

@@ -602,6 +602,14 @@ fn refuse_if_untried(leader: Leader, numbers: [Number]) {
 }
 
 fn refuse_if_late(changes: [Change], past: History) {
+  claim if succeeds {
+    every change in changes {
+      every number in past.numbers { number <= change.span().first }
+    }
+  }
+
+  claim if succeeds { are_one_after_another(changes) }
+
   highest = past.highest_number()
   late = changes.filter(change => is_late(change, highest))
   unlisted = unlisted_in(changes)
@@ -610,14 +618,16 @@ fn refuse_if_late(changes: [Change], past: History) {
   }
 }
 
+spec fn are_one_after_another(changes: [Change]) -> Bool {
+  every later in 0..changes.size {
+    every earlier in 0..later { changes[earlier].span().last <= changes[later].span().first }
+  }
+}
+
 // Returns the scripts that would run after one that reaches a higher number. They run in order of
 // their first numbers, so that one is always consolidated.
 fn unlisted_in(changes: [Change]) -> List<Unlisted> {
-  claim if result.is_empty() {
-    every later in 0..changes.size {
-      every earlier in 0..later { changes[earlier].span().last <= changes[later].span().first }
-    }
-  }
+  claim if result.is_empty() { are_one_after_another(changes) }
 
   var found = List<Unlisted>(), furthest: Size = 0
   for at in 1..changes.size {
