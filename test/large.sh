@@ -73,3 +73,21 @@ cp scripts/1-${count}_all.sh moved
 "$PROGRAM" --scripts moved resolve old $((count + 1))_b.sh --as done > left
 test "$(grep -c ' was applied as ' left)" -eq $((count - 4))
 test "$(grep -c '^still blocked' left)" -eq $((count - 4))
+
+# A crash cuts a long list of originals short, and then garbage follows it.
+head -c 100000 journals/fresh.journal > journals/torn.journal
+test "$("$PROGRAM" plan torn)" = "apply 1-${count}_all.sh"
+printf '\377' >> journals/torn.journal
+"$PROGRAM" plan torn 2>&1 | grep -q "damaged at line 2"
+
+# The consolidated script lists only its first and last originals.
+"$PROGRAM" init forgetful
+echo "# runonce replaces: 1 $count" > scripts/1-${count}_all.sh
+test "$("$PROGRAM" plan forgetful 2>&1 | grep -c " doesn't list it$")" -eq $((count - 2))
+
+# Every script is moved to a subfolder, which is then hidden.
+mkdir nested
+mv scripts nested/old
+"$PROGRAM" --scripts nested list 2>&1 | grep -q "the subfolder old holds "
+mv nested/old nested/.old
+test "$("$PROGRAM" --scripts nested plan forgetful)" = "nothing to do"
