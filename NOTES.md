@@ -98,8 +98,8 @@ script.
   code 128 plus the signal's number. Ctrl-C at a terminal also reaches the runner.
 - A journal's last line is dropped if it has zeros and is at most 200 bytes long, or if it's
   unfinished and begins as one that the program could have written. A name or a failure's reason
-  there may be any text of up to 255 characters. Any other damage is an error that names the line,
-  and leaves the journal untouched. So are blanks in place of the last line's ending.
+  there may be any text of up to 255 characters. Any other damage that can be seen is an error that
+  names the line, and leaves the journal untouched. So are blanks in place of its last newline.
 - A journal's line is damaged if a script's numbers there repeat, are out of order, or don't begin
   and end as its name says. That includes undo scripts and resolutions. But a resolution may name a
   script just as an earlier swap left it, with its old name and another number.

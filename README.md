@@ -180,8 +180,9 @@ you accepted, and `-` is one that the environment doesn't need.
 ## What's proved and what's tested
 
 The proofs are for any folder and journal, once they've been read. Reading them is only tested: the
-files' names and checksums, lists of originals, a journal's lines, and noticing that it's damaged.
-So are the command line and what's printed, even by `plan` and `plan-undo`.
+files' names and checksums, what subfolders hold, lists of originals, a journal's lines, and telling
+a torn line from a damaged one. So are noticing other damage, the command line and what's printed,
+even by `plan` and `plan-undo`.
 
 The proofs go by the *history*, which is what the journal says has happened, and they know a change
 only by its number. So they don't see the same work under another number and text, or in a
@@ -191,8 +192,9 @@ consolidated script that didn't list it when it ran. Nor do they see a file that
 - A script is never planned where any of its changes has been made, so a consolidated script is
   never planned on top of some of its originals.
 - A plan has every change that was asked for and is lacking, in order of number, as far as any that
-  it's held at. A consolidated script goes by its first number. A plan has no change past `--to`,
-  and no late arrival unless that's allowed.
+  it's held at. A consolidated script goes by its first number. A plan has no change past `--to`.
+- Unless late arrivals are allowed, each script in a plan has only changes above all those in effect
+  and all those that the plan makes before it.
 - Without `--to`, a plan that isn't held has exactly the repeat scripts that are due. No plan has
   one before a change that's lacking, unless the leader lacks that too.
 - An undo's plan is the exact reverse of the history's order. Finding the right place in it for a
@@ -273,10 +275,12 @@ that's edited or gone is taken for one, and that changes the order of undoing.
 **Checked at run time**
 - Each script's text is compared with the plan just before it starts.
 - Each event is checked against the history, both before it's saved and when it's read back. So a
-  script can't start where one of its changes was made, or an undo for any but the latest.
+  script can't start where one of its changes was made, or an undo for any but the latest. Its
+  script's numbers are checked then too, for their order and against that script's name.
 
 The tests include a plain model of the plans, a follower's plans and the table, random renumberings,
-deletions and consolidations, random names for undo scripts, random command lines, each kind of
-journal line written and read back, zeros at every place in a journal, and the built program on
-20,000 changes. Simulated kills, power cuts, disk faults and races are tried on single,
-consolidated, repeat and undo scripts, and on followers and their leaders.
+deletions and consolidations, random names for undo scripts, random command lines, random
+subfolders, each kind of journal line written, read back and cut at every byte, zeros and other
+garbage at every place in a journal, each of its bits flipped, and the built program on 20,000
+changes. Simulated kills, power cuts, disk faults and races are tried on single, consolidated,
+repeat and undo scripts, and on followers and their leaders.
