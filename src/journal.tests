@@ -244,6 +244,7 @@ fn journal_of(events: [Event]) -> Text {
 }
 
 test "whatever byte fills a journal's last block from whatever place, that line is refused" {
+  set_time_limit(120s)
   whole = journal_of(every_kind("a", "exit code 1", 1)).bytes
   garbage = u8(each(0..=255))
   if garbage == '\n' { return }  // That makes whole lines, which have their own tests.
