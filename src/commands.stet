@@ -9,6 +9,7 @@ import ./history { Environment, Event, History, Step }
 import ./journal
 import ./names { Number }
 import ./plan { Depth, Plan, Scope }
+import ./refusal { Refusal }
 import ./resolution { Verdict }
 import ./runner { Runner }
 import ./scripts
@@ -127,7 +128,7 @@ pub fn undo(
   claim if succeeds { execute.run_all returned _ }
 
   // A refusal runs and records nothing.
-  claim if fails plan.Refusal(_) {
+  claim if fails Refusal(_) {
     Runner.run never called and journal.Journal.record never called
   }
 

@@ -1,4 +1,5 @@
 import ./fixtures { apply_step, folder_of, history_after }
+import ./refusal { Refusal }
 import ./resolution
 
 fn column(environment: Str, past: History) -> Column {
@@ -98,7 +99,7 @@ test "an applied script that now lists an original which can't run is stranded" 
   expect render(scripts, [column("a", past)]).contains("1-3_all       edited\n")
 
   past.record(resolution.event_for(scripts, past, "1-3_all", :done))
-  expect plan.forward(scripts, past, plan.Scope {}) fails plan.Refusal.stranded("1-3_all", [2])
+  expect plan.forward(scripts, past, plan.Scope {}) fails Refusal.stranded("1-3_all", [2])
   expect render(scripts, [column("a", past)]) == """
     script        a
     1-3_all       stranded

@@ -1,5 +1,6 @@
 import ./fixtures { apply_step, folder_of, history_after }
-import ./plan { Refusal, Scope }
+import ./plan { Scope }
+import ./refusal { Refusal }
 import ./resolution
 
 // Returns the files that a follower would run, and then where it's held.

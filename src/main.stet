@@ -9,6 +9,7 @@ import ./history { Environment }
 import ./journal
 import ./names { Number }
 import ./plan
+import ./refusal { Refusal }
 import ./resolution { Verdict }
 import ./runner { Runner }
 
@@ -198,7 +199,7 @@ fn main() -> u8 {
   run(options) catch failure {
     return match failure {
       cli.Error(e) => report_usage(e)
-      plan.Refusal(e) => report(refused, e.lines())
+      Refusal(e) => report(refused, e.lines())
       execute.Halt(e) => report(exit_code_for(e), [e.message()])
       resolution.Unresolvable(e) => report(refused, [e.message()])
       folder.Invalid(e) => report(bad_input, [e.message()])

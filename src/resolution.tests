@@ -1,4 +1,5 @@
 import ./fixtures { apply_step, folder_of, history_after }
+import ./refusal { Refusal }
 
 // Resolves the file, and returns what would then run.
 fn plan_after(entries: [Str], edit past: History, file: Str, verdict: Verdict) -> List<Text> {
@@ -25,9 +26,7 @@ test "accepting one edit doesn't accept the next" {
 test "a script that failed and was then changed has to be resolved twice" {
   var past = History.new()
   past.record(:started(apply_step("1_a=broken")))
-  expect plan_after(["1_a=mended"], edit past, "1_a", :done) fails plan.Refusal.blocked([
-    :edited(_),
-  ])
+  expect plan_after(["1_a=mended"], edit past, "1_a", :done) fails Refusal.blocked([:edited(_)])
   expect plan_after(["1_a=mended"], edit past, "1_a", :done) == []
 }
 
@@ -54,7 +53,7 @@ test "accepting a longer list of originals doesn't count the new one as applied"
     edit past,
     "1-3_all",
     :done,
-  ) fails plan.Refusal.late(["2_b"], [])
+  ) fails Refusal.late(["2_b"], [])
 }
 
 // Resolves the file, and returns what still blocks.
@@ -77,7 +76,7 @@ test "a renumbered script keeps its place for undoing, and makes no repeat scrip
 
 test "a renumbered script's old number is free" {
   var past = history_after(["1_a=a", "2_b=b"])
-  expect plan_after(["1_a=a", "2_c=c", "3_b=b"], edit past, "3_b", :done) fails plan.Refusal.late(
+  expect plan_after(["1_a=a", "2_c=c", "3_b=b"], edit past, "3_b", :done) fails Refusal.late(
     ["2_c"],
     [],
   )
