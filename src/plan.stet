@@ -4,6 +4,10 @@ import ./following { Leader }
 import ./history { Applied, History, Step }
 import ./names { Number }
 import ./refusal { Refusal, Unlisted }
+import ./terms {
+  are_one_after_another, has_undos_from, is_another_change, is_none_renumbered, is_planned,
+  is_renumbering, is_settled, is_split_at, is_tried, is_untouched,
+}
 
 // Something that a person has to resolve before any script may run.
 pub type Blocker =
@@ -39,14 +43,6 @@ pub spec fn Blocker.is_true_of(self, scripts: Folder, past: History) -> Bool {
     :missing(was) => not scripts.changes.has(was.span())
       and any applied in past.applied { applied.change == was and not applied.may_be_missing }
   }
-}
-
-// The folder has the text of an applied script under a number that isn't in effect.
-spec fn is_renumbering(scripts: Folder, past: History, was: Change, now: Change) -> Bool {
-  scripts.changes.get(now.span()) == now
-    and was.source.checksum == now.source.checksum
-    and every number in now.numbers { not past.numbers.has(number) }
-    and any applied in past.applied { applied.change == was }
 }
 
 // These are in the order that they have to be resolved, by kind.
@@ -152,35 +148,6 @@ spec fn are_applied_by_checksum(groups: Map<Text, List<Applied>>, past: History)
   }
 }
 
-// No script is half-finished, edited or missing, and no swap is half resolved.
-spec fn is_settled(scripts: Folder, past: History) -> Bool {
-  past.unfinished is none and every applied in past.applied {
-    if scripts.changes.get(applied.change.span()) is some(now) {
-      now.source.checksum == applied.change.source.checksum and not applied.is_unconfirmed
-    } else {
-      applied.may_be_missing or scripts.has_consolidated(applied.change.numbers)
-    }
-  }
-}
-
-// No single script that has yet to run is an applied one under a new number.
-spec fn is_none_renumbered(scripts: Folder, past: History) -> Bool {
-  every span, now in scripts.changes {
-    if span.first == span.last and every number in now.numbers { not past.numbers.has(number) } {
-      every applied in past.applied { is_another_change(scripts, applied, now) }
-    }
-  }
-}
-
-// Every step has ended, and the folder has each applied script just as it was applied.
-spec fn is_untouched(scripts: Folder, past: History) -> Bool {
-  past.unfinished is none and every applied in past.applied {
-    scripts.changes.get(applied.change.span()) is some(now)
-      and now.source.checksum == applied.change.source.checksum
-      and not applied.is_unconfirmed
-  }
-}
-
 pub fn refuse_if_blocked(scripts: Folder, past: History) {
   claim if succeeds {
     is_settled(scripts, past) and is_none_renumbered(scripts, past)
@@ -280,30 +247,6 @@ pub data Scope { last: Number = Int.max_value(), allows_late: Bool = false }
 
 // What an `apply` runs, and where a follower stops because its leader hasn't tried what comes next.
 pub data Plan { steps: List<Step>, held_change: Number?, held_repeat: Source? }
-
-spec fn is_planned(number: Number, steps: [Step]) -> Bool {
-  any step in steps { step is :apply(change) and change.numbers.has(number) }
-}
-
-// The leader has that very script in effect, with that text.
-spec fn is_tried(step: Step, leader: History) -> Bool {
-  match step {
-    :apply(change) => following.is_in_effect(change.span(), change.source.checksum, leader)
-    :repeat(source) => leader.repeated.get(source.file) == source.checksum
-    :undo(_, _) => false
-  }
-}
-
-// The applied script has other text, or the folder still has it in its place, or someone has said
-// that the two differ.
-pub spec fn is_another_change(scripts: Folder, applied: Applied, change: Change) -> Bool {
-  was = applied.change
-  was.source.checksum != change.source.checksum
-    or (scripts.changes.get(was.span()) is some(now) and now.source.checksum == was.source.checksum)
-    or any other in applied.lookalikes {
-      other.span() == change.span() and other.source.checksum == change.source.checksum
-    }
-}
 
 pub fn forward(scripts: Folder, past: History, scope: Scope, leader: Leader? = none) -> Plan {
   claim if succeeds {
@@ -561,12 +504,6 @@ fn refuse_if_late(changes: [Change], past: History) {
   }
 }
 
-spec fn are_one_after_another(changes: [Change]) -> Bool {
-  every later in 0..changes.size {
-    every earlier in 0..later { changes[earlier].span().last <= changes[later].span().first }
-  }
-}
-
 // Returns the scripts that would run after one that reaches a higher number. They run in order of
 // their first numbers, so that one is always consolidated.
 fn unlisted_in(changes: [Change]) -> List<Unlisted> {
@@ -642,17 +579,6 @@ pub fn backward(scripts: Folder, past: History, depth: Depth) -> List<Step> {
   }
 
   steps
-}
-
-// The first `kept` scripts have no change above `last`, and the later ones have no other.
-spec fn is_split_at(past: History, kept: Int, last: Number) -> Bool {
-  every at, applied in past.applied {
-    every number in applied.change.numbers { (number <= last) == (at < kept) }
-  }
-}
-
-spec fn has_undos_from(scripts: Folder, past: History, kept: Int) -> Bool {
-  every at, applied in past.applied { at < kept or scripts.undos.has(applied.change.span()) }
 }
 
 // Counts the scripts with changes above `last`. Only the latest script can be undone, and only

@@ -2,6 +2,7 @@
 import ./folder { Change, Folder }
 import ./history { Applied, Event, History }
 import ./plan
+import ./terms
 
 // Whether the environment has all that the file does, or none of it.
 pub type Verdict = done | not_done
@@ -93,7 +94,7 @@ spec fn is_about(event: Event, file: Str, scripts: Folder, past: History) -> Boo
 spec fn has_taken_number(scripts: Folder, past: History, now: Change) -> Bool {
   (any applied in past.applied {
     applied.change.span() == now.span() and applied.change.source.checksum != now.source.checksum
-  }) and any applied in past.applied { not plan.is_another_change(scripts, applied, now) }
+  }) and any applied in past.applied { not terms.is_another_change(scripts, applied, now) }
 }
 
 // An applied script, and the other text that its number now has.
