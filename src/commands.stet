@@ -8,11 +8,12 @@ import ./following { Leader }
 import ./history { Environment, Event, History, Step }
 import ./journal
 import ./names { Number }
-import ./plan { Depth, Plan, Scope }
+import ./plan { Plan, Scope }
 import ./refusal { Refusal }
 import ./resolution { Verdict }
 import ./runner { Runner }
 import ./scripts
+import ./undoing { Depth }
 
 pub fn list(script_folder: Path) {
   folder = scripts.load(script_folder)
@@ -99,7 +100,7 @@ pub fn apply(
 
 pub fn show_undo(script_folder: Path, journals: Path, environment: Environment, depth: Depth) {
   past = settled_history(journals, environment)
-  show_steps(plan.backward(scripts.load(script_folder), past, depth))
+  show_steps(undoing.backward(scripts.load(script_folder), past, depth))
 }
 
 pub fn undo(
@@ -111,7 +112,7 @@ pub fn undo(
 ) {
   // These are the claims of `apply`, for the plan that undoes.
   claim before execute.run_all(log, steps, _, _) {
-    any plan.backward(folder, past, asked) returned planned {
+    any undoing.backward(folder, past, asked) returned planned {
       planned == steps
         and asked == depth
         and is_read_from(folder, script_folder)
@@ -144,7 +145,7 @@ fn undo_in(edit log: journal.Journal, script_folder: Path, depth: Depth, runner:
     }
   }
 
-  steps = plan.backward(scripts.load(script_folder), log.past, depth)
+  steps = undoing.backward(scripts.load(script_folder), log.past, depth)
   if steps.is_empty() { say("nothing to do") }
   execute.run_all(edit log, steps, script_folder, runner)
 }

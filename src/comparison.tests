@@ -1,6 +1,7 @@
 import ./fixtures { apply_step, folder_of, history_after }
 import ./refusal { Refusal }
 import ./resolution
+import ./undoing
 
 fn column(environment: Str, past: History) -> Column {
   Column { environment, past, is_in_use: false }
@@ -81,7 +82,7 @@ test "a half-finished undo or repeat script shows in its own row" {
   scripts = folder_of(entries)
   var past = history_after(entries)
   (step, row): (Step, Str) = each(
-    (plan.backward(scripts, past, :count(1))[0], "1_a "),
+    (undoing.backward(scripts, past, :count(1))[0], "1_a "),
     (:repeat(scripts.repeats[0]), "views.repeat "),
   )
 

@@ -2,6 +2,7 @@ import ./fixtures { apply_step, folder_of, history_after }
 import ./plan { Scope }
 import ./refusal { Refusal }
 import ./resolution
+import ./undoing
 
 // Returns the files that a follower would run, and then where it's held.
 fn planned(entries: [Str], past: History, staging: History, scope: Scope = Scope {}) -> List<Text> {
@@ -85,7 +86,7 @@ test "an edit or a new number blocks until the leader has accepted it, and then 
 test "a script that was undone isn't tried, and nor are the repeat scripts that ran with it" {
   entries: [Str] = ["1_a", "1_a.undo", "views.repeat"]
   var staging = history_after(entries)
-  fixtures.run_all(edit staging, plan.backward(folder_of(entries), staging, :count(1)))
+  fixtures.run_all(edit staging, undoing.backward(folder_of(entries), staging, :count(1)))
   expect planned(entries, fresh, staging) == ["held 1", "held views.repeat"]
 }
 

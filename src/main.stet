@@ -12,6 +12,7 @@ import ./plan
 import ./refusal { Refusal }
 import ./resolution { Verdict }
 import ./runner { Runner }
+import ./undoing
 
 // No other code starts a script, so what's claimed of `run_step` holds for every command.
 claim never uses programs except [Runner.run]
@@ -108,7 +109,7 @@ fn scope_of(to: Number?, allows_late: Bool) -> plan.Scope {
   plan.Scope { last: to else Int.max_value(), allows_late }
 }
 
-fn depth_of(count: Count?, to: Number?) -> plan.Depth {
+fn depth_of(count: Count?, to: Number?) -> undoing.Depth {
   last = to else return :count(count else 1)
   if count is not none {
     fail cli.invalid("runonce", "--to and --count can't be used together")

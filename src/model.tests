@@ -6,6 +6,7 @@ import ./following { Leader }
 import ./history { History, Step }
 import ./plan { Scope }
 import ./resolution
+import ./undoing
 
 // Larger scripts come first. Neither consolidated script stands in for change 3.
 table Script | file: Str   | makes: [Int] {
@@ -415,12 +416,12 @@ fn act(edit model: Model, edit past: History, action: Action) {
       run_both(edit model, edit past, runs, steps, fails_at)
     }
     :undo(count, fails_at) => {
-      steps: List<Step>? = plan.backward(scripts, past, :count(count)) catch _ { none }
+      steps: List<Step>? = undoing.backward(scripts, past, :count(count)) catch _ { none }
       runs = model.undo(count)
       run_both(edit model, edit past, runs, steps, fails_at)
     }
     :undo_to(last, fails_at) => {
-      steps: List<Step>? = plan.backward(scripts, past, :to(last)) catch _ { none }
+      steps: List<Step>? = undoing.backward(scripts, past, :to(last)) catch _ { none }
       runs = model.undo_to(last)
       run_both(edit model, edit past, runs, steps, fails_at)
     }

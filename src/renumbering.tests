@@ -7,6 +7,7 @@ import ./history { History, Step }
 import ./names { Span }
 import ./plan { Scope }
 import ./resolution { Verdict }
+import ./undoing
 
 // A script's name and text stay the same, whatever its number is.
 type Script = a | b | c | d
@@ -112,7 +113,7 @@ fn World.act(edit self, action: Action) {
       @run(steps)
     }
     :undo => {
-      steps = plan.backward(@folder(), @past, :count(1)) catch _ { return }
+      steps = undoing.backward(@folder(), @past, :count(1)) catch _ { return }
       @run(steps)
     }
     :resolve => _ = @answer()

@@ -1,5 +1,6 @@
 import ./fixtures { apply_step, folder_of, history_after }
 import ./refusal { Refusal }
+import ./undoing
 
 // Resolves the file, and returns what would then run.
 fn plan_after(entries: [Str], edit past: History, file: Str, verdict: Verdict) -> List<Text> {
@@ -64,7 +65,8 @@ fn problems_after(entries: [Str], edit past: History, file: Str, verdict: Verdic
 }
 
 fn undo_order(entries: [Str], past: History) -> List<Text> {
-  plan.backward(folder_of(entries), past, :count(past.applied.size)).map(step => step.source().file)
+  undoing.backward(folder_of(entries), past, :count(past.applied.size))
+    .map(step => step.source().file)
 }
 
 test "a renumbered script keeps its place for undoing, and makes no repeat script due" {
