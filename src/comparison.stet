@@ -3,6 +3,7 @@ import unicode
 import ./folder { Change, Folder }
 import ./history { History, Step }
 import ./names { Span }
+import ./pairing
 import ./plan
 
 // `is_in_use` says that a command is working on the environment right now.
@@ -104,7 +105,7 @@ fn cells_of(scripts: Folder, column: Column) -> Map<Row, Cell> {
     if cells[row] is not :edited { cells[row] = :stranded }
   }
 
-  for (_, now) in plan.renumbered(scripts, past) { cells[:once(now.span())] = :renumbered }
+  for (_, now) in pairing.renumbered(scripts, past) { cells[:once(now.span())] = :renumbered }
 
   for source in scripts.repeats {
     due: Cell = if past.repeated.has(source.file) { :changed } else { :pending }

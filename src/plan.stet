@@ -3,6 +3,7 @@ import ./folder { Change, Folder, Source, are_apart, are_in_order }
 import ./following { Leader }
 import ./history { Applied, History, Step }
 import ./names { Number }
+import ./pairing
 import ./refusal { Refusal, Unlisted }
 import ./terms {
   are_one_after_another, is_another_change, is_none_renumbered, is_planned, is_renumbering,
@@ -52,7 +53,7 @@ pub fn blockers(scripts: Folder, past: History) -> List<Blocker> {
 
   var found = List<Blocker>()
   if past.unfinished is some(step) { found.push(:half_finished(step)) }
-  for (was, now) in renumbered(scripts, past) { found.push(:renumbered(was, now)) }
+  for (was, now) in pairing.renumbered(scripts, past) { found.push(:renumbered(was, now)) }
   for applied in past.applied {
     if drift(scripts, applied) is some(blocker) { found.push(blocker) }
   }
@@ -74,78 +75,6 @@ pub fn drift(scripts: Folder, applied: Applied) -> Blocker? {
 // It's gone from the folder, and someone has accepted that.
 pub fn is_removed(scripts: Folder, applied: Applied) -> Bool {
   applied.may_be_missing and not scripts.changes.has(applied.change.span())
-}
-
-// Pairs applied scripts that have left their places with new ones of the same text, in order of
-// number. Each pair is the script as it was applied, and as the folder has it now.
-pub fn renumbered(scripts: Folder, past: History) -> List<(Change, Change)> {
-  claim if result.is_empty() and past.unfinished is none { are_all_told_apart(scripts, past) }
-  claim if is_untouched(scripts, past) { result.is_empty() }
-  claim every (was, now) in result { is_renumbering(scripts, past, was, now) }
-
-  var unpaired = displaced_by_checksum(scripts, past), pairs = List<(Change, Change)>()
-  spec at_first = unpaired
-  for _, now in scripts.changes {
-    invariant if pairs.is_empty() { identical(unpaired, at_first) }
-    invariant if at_first.is_empty() { pairs.is_empty() }
-    invariant are_applied_by_checksum(unpaired, past)
-    invariant every (was, paired) in pairs { is_renumbering(scripts, past, was, paired) }
-
-    if now.span().is_consolidated() or past.has_any(now.numbers) { continue }
-    edit same_text = unpaired.get(now.source.checksum) else continue
-    at = same_text.find_last_where(applied => not applied.is_told_apart_from(now)) else continue
-    pairs.push((same_text.remove(at).change, now))
-  }
-
-  pairs
-}
-
-// No new script could still be taken for a displaced one.
-spec fn are_all_told_apart(scripts: Folder, past: History) -> Bool {
-  every _, now in scripts.changes {
-    if not now.span().is_consolidated() and not past.has_any(now.numbers) {
-      every applied in past.applied {
-        if is_displaced(scripts, applied)
-            and applied.change.source.checksum == now.source.checksum {
-          applied.is_told_apart_from(now)
-        }
-      }
-    }
-  }
-}
-
-// It's edited, or its file is gone. Even a consolidated script that lists its number may have other
-// work in its place.
-fn is_displaced(scripts: Folder, applied: Applied) -> Bool {
-  drift(scripts, applied) is not none or not scripts.changes.has(applied.change.span())
-}
-
-// Each list has its lowest numbers last. A script that's being undone shows as half-finished.
-fn displaced_by_checksum(scripts: Folder, past: History) -> Map<Text, List<Applied>> {
-  claim every applied in past.applied {
-    if past.unfinished is none and is_displaced(scripts, applied) {
-      result.get(applied.change.source.checksum) is some(same_text) and same_text.has(applied)
-    }
-  }
-
-  claim if is_untouched(scripts, past) { result.is_empty() }
-  claim are_applied_by_checksum(result, past)
-
-  past.applied
-    .filter(applied => is_displaced(scripts, applied))
-    .filter(
-      applied => not (past.unfinished is some(:undo(span, _)) and span == applied.change.span())
-    )
-    .sorted_by(applied => -applied.change.span().first)
-    .group_by(applied => copy applied.change.source.checksum)
-}
-
-spec fn are_applied_by_checksum(groups: Map<Text, List<Applied>>, past: History) -> Bool {
-  every checksum, same_text in groups {
-    every applied in same_text {
-      past.applied.has(applied) and applied.change.source.checksum == checksum
-    }
-  }
 }
 
 pub fn refuse_if_blocked(scripts: Folder, past: History) {

@@ -1,6 +1,7 @@
 // Turns a person's word about a blocking script into the event that records it.
 import ./folder { Change, Folder }
-import ./history { Applied, Event, History }
+import ./history { Event, History }
+import ./pairing { awaited_by, swapped_from }
 import ./plan
 import ./terms
 
@@ -95,56 +96,4 @@ spec fn has_taken_number(scripts: Folder, past: History, now: Change) -> Bool {
   (any applied in past.applied {
     applied.change.span() == now.span() and applied.change.source.checksum != now.source.checksum
   }) and any applied in past.applied { not terms.is_another_change(scripts, applied, now) }
-}
-
-// An applied script, and the other text that its number now has.
-data Edit { was: Change, now: Change }
-
-fn edits_in(scripts: Folder, past: History) -> List<Edit> {
-  past.applied.filter_map(applied => {
-    found = try scripts.changes.get(applied.change.span())
-    if found.source.checksum == applied.change.source.checksum { return none }
-    Edit { was: applied.change, now: found }
-  })
-}
-
-// A script that took another applied one's number only looks edited. If `now` is such a script,
-// this returns it as it was applied, so that it can keep its place in the order of undoing.
-fn swapped_from(scripts: Folder, past: History, now: Change) -> Change? {
-  claim if result is some(was) { was.source.checksum == now.source.checksum }
-
-  edits = edits_in(scripts, past)
-  replaced = (try edits.first_where(each => each.now == now)).was
-
-  // If several had this text, one that closes a ring is the likeliest. So follow the text that had
-  // this number to its new one, then the text that had that, and so on.
-  var ousted: List<Change> = [replaced]
-  var by_new_text = edits.group_by(each => copy each.now.source.checksum)
-  while ousted.pop() is some(change) {
-    for each in by_new_text.swap_remove(change.source.checksum) else [] {
-      if each.was.source.checksum == now.source.checksum { return each.was }
-      ousted.push(each.was)
-    }
-  }
-
-  candidates = past.applied.filter(applied => may_have_become(scripts, applied, now))
-  (try candidates.min_by(applied => applied.change.span().first)).change
-}
-
-// The applied script's text has left its own number, and `now` has it.
-fn may_have_become(scripts: Folder, applied: Applied, now: Change) -> Bool {
-  checksum = applied.change.source.checksum
-  checksum == now.source.checksum
-    and scripts.changes.get(applied.change.span())?.source.checksum != checksum
-    and not applied.is_told_apart_from(now)
-}
-
-// Returns the script that had this edited one's number, as it was applied and as the folder has it
-// now, if that has to be resolved first. A swapped script never waits, or a ring would have no end.
-fn awaited_by(scripts: Folder, past: History, edited: Change) -> (Change, Change)? {
-  if swapped_from(scripts, past, edited) is not none { return none }
-  applied = try past.applied.first_where(each => each.change.span() == edited.span())
-  moved =
-    try edits_in(scripts, past).first_where(each => may_have_become(scripts, applied, each.now))
-  (applied.change, moved.now)
 }
