@@ -2,7 +2,6 @@
 // effect, the script is renumbered. If it is, the script looks edited, and that's a swap.
 import ./folder { Change, Folder }
 import ./history { Applied, History }
-import ./plan { drift }
 import ./terms { is_renumbering, is_untouched }
 
 // Pairs applied scripts that have left their places with new ones of the same text, in order of
@@ -49,12 +48,6 @@ fn displaced_by_checksum(scripts: Folder, past: History) -> Map<Text, List<Appli
     .group_by(applied => copy applied.change.source.checksum)
 }
 
-// It's edited, or its file is gone. Even a consolidated script that lists its number may have other
-// work in its place.
-fn is_displaced(scripts: Folder, applied: Applied) -> Bool {
-  drift(scripts, applied) is not none or not scripts.changes.has(applied.change.span())
-}
-
 // A script that took another applied one's number only looks edited. If `now` is such a script,
 // this returns it as it was applied, so that it can keep its place in the order of undoing.
 pub fn swapped_from(scripts: Folder, past: History, now: Change) -> Change? {
@@ -99,11 +92,25 @@ fn edits_in(scripts: Folder, past: History) -> List<Edit> {
   })
 }
 
-// The applied script's text has left its own number, and `now` has it.
+// Its file is gone, or has other text. A consolidated script that lists its number makes no
+// difference, since that may have other work in its place.
+fn has_left_its_place(scripts: Folder, applied: Applied) -> Bool {
+  scripts.changes.get(applied.change.span())?.source.checksum != applied.change.source.checksum
+}
+
+// A new script with its text may be this one, renumbered. That's so even if its text is at a number
+// that a swap gave it, until someone confirms that. A needless match here only asks a question, but
+// a missed one would make a change twice.
+fn is_displaced(scripts: Folder, applied: Applied) -> Bool {
+  has_left_its_place(scripts, applied) or applied.is_unconfirmed
+}
+
+// The edited script `now` may be this one, after a swap. This is stricter than `is_displaced`,
+// since nobody is asked about a swap. A script whose text is at its number keeps that number,
+// confirmed or not, because another swap would change the order of undoing.
 fn may_have_become(scripts: Folder, applied: Applied, now: Change) -> Bool {
-  checksum = applied.change.source.checksum
-  checksum == now.source.checksum
-    and scripts.changes.get(applied.change.span())?.source.checksum != checksum
+  applied.change.source.checksum == now.source.checksum
+    and has_left_its_place(scripts, applied)
     and not applied.is_told_apart_from(now)
 }
 

@@ -25,3 +25,13 @@ test "nothing is taken for a script whose undo is half-finished" {
   past.record(:marked_not_done)
   expect pairs(["2_a=a"], past) == ["1_a 2_a"]
 }
+
+test "a script that's halfway through a swap may be renumbered, but isn't swapped again" {
+  var past = history_after(["1_a=a", "2_b=b", "3_c=c"])
+  entries: [Str] = ["1_b=b", "2_a=a", "3_edited=a", "4_new=a"]
+  changes = folder_of(entries).changes.values()
+  past.record(:swapped(past.applied[1].change, changes[0]))
+
+  expect pairs(entries, past) == ["1_a 4_new"]
+  expect swapped_from(folder_of(entries), past, changes[2]) is none
+}
