@@ -1,6 +1,7 @@
 // What each command does.
 import io
 import printf
+import ./blocking
 import ./comparison { Column }
 import ./execute
 import ./folder { Folder }
@@ -178,7 +179,7 @@ pub fn resolve(
   folder = scripts.load(script_folder)
   log.record(resolution.event_for(folder, log.past, file, verdict))
   say("resolved {file}")
-  for blocker in plan.blockers(folder, log.past) { say("still blocked: {blocker.message()}") }
+  for blocker in blocking.blockers(folder, log.past) { say("still blocked: {blocker.message()}") }
 }
 
 // Gives the environment this leader in place of any other, or none.
@@ -255,7 +256,7 @@ fn read_leader(journals: Path, folder: Folder, past: History) -> Leader? {
   environment = try past.leader
 
   // The follower's own blocking scripts come first, even if the leader's journal can't be read.
-  plan.refuse_if_blocked(folder, past)
+  blocking.refuse_if_blocked(folder, past)
   snapshot = journal.load(journals, environment, wait: 0s)
   Leader(environment, snapshot.contents.past, snapshot.is_in_use)
 }

@@ -1,5 +1,6 @@
 // The table that shows how far each environment has come.
 import unicode
+import ./blocking
 import ./folder { Change, Folder }
 import ./history { History, Step }
 import ./names { Span }
@@ -90,10 +91,10 @@ fn cells_of(scripts: Folder, column: Column) -> Map<Row, Cell> {
   }
 
   for applied in past.applied {
-    cells[:once(applied.change.span())] = match plan.drift(scripts, applied) {
+    cells[:once(applied.change.span())] = match blocking.drift(scripts, applied) {
       some(:edited(_)) => :edited
       some(_) => :missing
-      none if plan.is_removed(scripts, applied) => :removed
+      none if blocking.is_removed(scripts, applied) => :removed
       none => :applied
     }
   }

@@ -1,3 +1,4 @@
+import ./blocking
 import ./fixtures { apply_step, folder_of, history_after }
 import ./refusal { Refusal }
 import ./resolution
@@ -133,7 +134,7 @@ test "the state is what a full apply would do, even after the list of originals 
     state = if steps is none { "blocked" } else if steps == [] { "up to date" } else { "behind" }
     expect render(scripts, [column("a", past)]).ends_with("  {state}\n")
 
-    file = plan.blockers(scripts, past).first()?.file() else break
+    file = blocking.blockers(scripts, past).first()?.file() else break
     past.record(resolution.event_for(scripts, past, file, :done))
   }
 }

@@ -1,5 +1,6 @@
 // Compares the plans and the table with a slow, plain model of the rules, while a team edits its
 // folder and changes an environment at random. The model calls none of the program's code.
+import ./blocking
 import ./comparison { Column }
 import ./fixtures { folder_of }
 import ./following { Leader }
@@ -426,7 +427,7 @@ fn act(edit model: Model, edit past: History, action: Action) {
       run_both(edit model, edit past, runs, steps, fails_at)
     }
     :resolve(is_done) => {
-      expect model.is_blocked() == not plan.blockers(scripts, past).is_empty()
+      expect model.is_blocked() == not blocking.blockers(scripts, past).is_empty()
       file = model.resolve(is_done) else return
       past.record(
         resolution.event_for(scripts, past, file, if is_done { :done } else { :not_done })

@@ -1,174 +1,13 @@
-// Compares the folder with an environment's history, and decides what to run.
+// Compares the folder with an environment's history, and decides what an `apply` runs.
+import ./blocking { blockers, refuse_if_blocked }
 import ./folder { Change, Folder, Source, are_apart, are_in_order }
 import ./following { Leader }
-import ./history { Applied, History, Step }
+import ./history { History, Step }
 import ./names { Number }
-import ./pairing
 import ./refusal { Refusal, Unlisted }
 import ./terms {
-  are_one_after_another, is_another_change, is_none_renumbered, is_planned, is_renumbering,
-  is_settled, is_tried, is_untouched,
-}
-
-// Something that a person has to resolve before any script may run.
-pub type Blocker =
-  | half_finished(Step)
-  | renumbered(was: Change, now: Change)
-  | edited(Change)   // As the folder has it now.
-  | missing(Change)  // As it was applied.
-
-pub fn Blocker.file(self) -> Text {
-  match self {
-    :half_finished(step) => step.source().file
-    :renumbered(_, change) | :edited(change) | :missing(change) => change.source.file
-  }
-}
-
-pub fn Blocker.message(self) -> Text {
-  match self {
-    :half_finished(_) => "{@file()} is half-finished"
-    :renumbered(was, _) => "{@file()} was applied as {was.source.file}"
-    :edited(_) => "{@file()} was edited after it was applied"
-    :missing(_) => "{@file()} was applied, but is missing from the folder"
-  }
-}
-
-pub spec fn Blocker.is_true_of(self, scripts: Folder, past: History) -> Bool {
-  match self {
-    :half_finished(step) => past.unfinished == step
-    :renumbered(was, now) => is_renumbering(scripts, past, was, now)
-    :edited(now) => scripts.changes.get(now.span()) == now and any applied in past.applied {
-      applied.change.span() == now.span()
-        and (applied.change.source.checksum != now.source.checksum or applied.is_unconfirmed)
-    }
-    :missing(was) => not scripts.changes.has(was.span())
-      and any applied in past.applied { applied.change == was and not applied.may_be_missing }
-  }
-}
-
-// These are in the order that they have to be resolved, by kind.
-pub fn blockers(scripts: Folder, past: History) -> List<Blocker> {
-  claim if is_untouched(scripts, past) { result.is_empty() }
-  claim every blocker in result { blocker.is_true_of(scripts, past) }
-
-  var found = List<Blocker>()
-  if past.unfinished is some(step) { found.push(:half_finished(step)) }
-  for (was, now) in pairing.renumbered(scripts, past) { found.push(:renumbered(was, now)) }
-  for applied in past.applied {
-    if drift(scripts, applied) is some(blocker) { found.push(blocker) }
-  }
-
-  found
-}
-
-// Says how the folder has moved away from a script that was applied.
-pub fn drift(scripts: Folder, applied: Applied) -> Blocker? {
-  was = applied.change
-  if scripts.changes.get(was.span()) is some(now) {
-    is_same = now.source.checksum == was.source.checksum and not applied.is_unconfirmed
-    if is_same { none } else { :edited(now) }
-  } else {
-    if applied.may_be_missing or scripts.replaces(was.numbers) { none } else { :missing(was) }
-  }
-}
-
-// It's gone from the folder, and someone has accepted that.
-pub fn is_removed(scripts: Folder, applied: Applied) -> Bool {
-  applied.may_be_missing and not scripts.changes.has(applied.change.span())
-}
-
-pub fn refuse_if_blocked(scripts: Folder, past: History) {
-  claim if succeeds {
-    is_settled(scripts, past) and is_none_renumbered(scripts, past)
-  }
-
-  claim if is_untouched(scripts, past) { succeeds }
-
-  found = blockers(scripts, past)
-  if not found.is_empty() { fail Refusal.blocked(found) }
-}
-
-// What a leader has tried is in doubt while a script blocks it or is running there.
-fn refuse_if_untrusted(scripts: Folder, leader: Leader) {
-  claim if succeeds {
-    is_settled(scripts, leader.past) and is_none_renumbered(scripts, leader.past)
-  }
-
-  claim if is_untouched(scripts, leader.past) { succeeds }
-
-  if leader.is_in_use and leader.past.unfinished is some(step) {
-    fail Refusal.leader_running(leader.environment, step.source().file)
-  }
-
-  found = blockers(scripts, leader.past)
-  if not found.is_empty() { fail Refusal.leader_blocked(leader.environment, found) }
-}
-
-// Returns the scripts that bring the environment up to change `last`, in order. A consolidated
-// script comes before its originals, so it's chosen in their place wherever it can be.
-// A follower only chooses among those that its leader has tried.
-pub fn pending_changes(
-  scripts: Folder,
-  past: History,
-  last: Int,
-  leader: Leader? = none,
-) -> List<Change> {
-  claim every change in result {
-    any _, each in scripts.changes { each == change }
-  }
-
-  claim every change in result { change.span().last <= last }
-  claim are_in_order(result)
-  claim if leader is some(followed) {
-    every change in result { followed.has_tried(change) }
-  }
-
-  claim every change in result {
-    every number in change.numbers { not past.numbers.has(number) }
-  }
-
-  claim every later in 0..result.size {
-    every earlier in 0..later { are_apart(result[earlier], result[later]) }
-  }
-
-  var chosen = List<Change>(), made = copy past.numbers
-  for _, change in scripts.changes {
-    invariant every number in past.numbers { made.has(number) }
-    invariant every each in chosen {
-      every number in each.numbers { made.has(number) and not past.numbers.has(number) }
-    }
-
-    if leader is some(followed) and not followed.has_tried(change) { continue }
-    if change.span().last <= last and not change.numbers.any(number => made.has(number)) {
-      made.extend(change.numbers)
-      chosen.push(change)
-    }
-  }
-
-  chosen
-}
-
-// Returns the changes that the environment would still lack after these scripts.
-pub fn lacking(scripts: Folder, past: History, chosen: [Change]) -> List<Number> {
-  claim every number, _ in scripts.outermost {
-    result.has(number)
-      or past.numbers.has(number)
-      or any change in chosen { change.numbers.has(number) }
-  }
-
-  claim every number in result {
-    scripts.outermost.has(number)
-      and not past.numbers.has(number)
-      and every change in chosen { not change.numbers.has(number) }
-  }
-
-  planned = Set.of(chosen.flat_map(change => change.numbers))
-  scripts.outermost.keys()
-    .filter(number => not past.numbers.has(number) and not planned.has(number))
-}
-
-pub fn is_late(change: Change, highest_applied: Number?) -> Bool {
-  highest_applied is some(highest) and change.span().first < highest
+  are_one_after_another, is_another_change, is_none_renumbered, is_planned, is_settled, is_tried,
+  is_untouched,
 }
 
 // How far an `apply` may go.
@@ -385,6 +224,22 @@ pub fn forward(scripts: Folder, past: History, scope: Scope, leader: Leader? = n
   Plan { steps, held_change, held_repeat: due.get(stop) }
 }
 
+// What a leader has tried is in doubt while a script blocks it or is running there.
+fn refuse_if_untrusted(scripts: Folder, leader: Leader) {
+  claim if succeeds {
+    is_settled(scripts, leader.past) and is_none_renumbered(scripts, leader.past)
+  }
+
+  claim if is_untouched(scripts, leader.past) { succeeds }
+
+  if leader.is_in_use and leader.past.unfinished is some(step) {
+    fail Refusal.leader_running(leader.environment, step.source().file)
+  }
+
+  found = blockers(scripts, leader.past)
+  if not found.is_empty() { fail Refusal.leader_blocked(leader.environment, found) }
+}
+
 // Returns the first change up to `last` that both the follower and its leader lack.
 fn first_held(scripts: Folder, past: History, last: Number, leader: Leader?) -> Number? {
   scripts.outermost.keys()
@@ -398,8 +253,72 @@ fn is_lacking_in(leader: Leader?, number: Number) -> Bool {
   leader is some(followed) and not followed.past.numbers.has(number)
 }
 
-pub fn is_due(source: Source, past: History) -> Bool {
-  past.repeated.get(source.file) != source.checksum
+// Returns the scripts that bring the environment up to change `last`, in order. A consolidated
+// script comes before its originals, so it's chosen in their place wherever it can be.
+// A follower only chooses among those that its leader has tried.
+pub fn pending_changes(
+  scripts: Folder,
+  past: History,
+  last: Int,
+  leader: Leader? = none,
+) -> List<Change> {
+  claim every change in result {
+    any _, each in scripts.changes { each == change }
+  }
+
+  claim every change in result { change.span().last <= last }
+  claim are_in_order(result)
+  claim if leader is some(followed) {
+    every change in result { followed.has_tried(change) }
+  }
+
+  claim every change in result {
+    every number in change.numbers { not past.numbers.has(number) }
+  }
+
+  claim every later in 0..result.size {
+    every earlier in 0..later { are_apart(result[earlier], result[later]) }
+  }
+
+  var chosen = List<Change>(), made = copy past.numbers
+  for _, change in scripts.changes {
+    invariant every number in past.numbers { made.has(number) }
+    invariant every each in chosen {
+      every number in each.numbers { made.has(number) and not past.numbers.has(number) }
+    }
+
+    if leader is some(followed) and not followed.has_tried(change) { continue }
+    if change.span().last <= last and not change.numbers.any(number => made.has(number)) {
+      made.extend(change.numbers)
+      chosen.push(change)
+    }
+  }
+
+  chosen
+}
+
+// Returns the changes that the environment would still lack after these scripts.
+pub fn lacking(scripts: Folder, past: History, chosen: [Change]) -> List<Number> {
+  claim every number, _ in scripts.outermost {
+    result.has(number)
+      or past.numbers.has(number)
+      or any change in chosen { change.numbers.has(number) }
+  }
+
+  claim every number in result {
+    scripts.outermost.has(number)
+      and not past.numbers.has(number)
+      and every change in chosen { not change.numbers.has(number) }
+  }
+
+  planned = Set.of(chosen.flat_map(change => change.numbers))
+  scripts.outermost.keys()
+    .filter(number => not past.numbers.has(number) and not planned.has(number))
+}
+
+// The leader has these changes, but not from any script that may run here.
+fn refuse_if_untried(leader: Leader, numbers: [Number]) {
+  if not numbers.is_empty() { fail Refusal.untried(leader.environment, numbers.sorted()) }
 }
 
 // These changes are wanted, but the only scripts that make them would also make others.
@@ -409,11 +328,6 @@ fn refuse_if_stranded(scripts: Folder, numbers: [Number]) {
   span = scripts.outermost[numbers.first() else return]
   missing = numbers.filter(number => scripts.outermost[number] == span)
   fail Refusal.stranded(scripts.changes[span].source.file, missing)
-}
-
-// The leader has these changes, but not from any script that may run here.
-fn refuse_if_untried(leader: Leader, numbers: [Number]) {
-  if not numbers.is_empty() { fail Refusal.untried(leader.environment, numbers.sorted()) }
 }
 
 fn refuse_if_late(changes: [Change], past: History) {
@@ -433,6 +347,10 @@ fn refuse_if_late(changes: [Change], past: History) {
   }
 }
 
+pub fn is_late(change: Change, highest_applied: Number?) -> Bool {
+  highest_applied is some(highest) and change.span().first < highest
+}
+
 // Returns the scripts that would run after one that reaches a higher number. They run in order of
 // their first numbers, so that one is always consolidated.
 fn unlisted_in(changes: [Change]) -> List<Unlisted> {
@@ -449,4 +367,8 @@ fn unlisted_in(changes: [Change]) -> List<Unlisted> {
   }
 
   found
+}
+
+pub fn is_due(source: Source, past: History) -> Bool {
+  past.repeated.get(source.file) != source.checksum
 }

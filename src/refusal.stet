@@ -1,6 +1,6 @@
 // Why there's no plan, and how each refusal is worded.
+import ./blocking { Blocker }
 import ./names { Number }
-import ./plan { Blocker }
 
 // A script inside the range of a consolidated one that doesn't list it, and that would run first.
 pub data Unlisted { file: Text, consolidated: Text }

@@ -1,6 +1,7 @@
 // A team renumbers, deletes and consolidates its scripts at random, and a person gives true answers
 // about whatever blocks. This knows nothing of how a renumbering is noticed. It only watches what
 // reaches the environment.
+import ./blocking
 import ./fixtures { folder_of }
 import ./folder { Folder }
 import ./history { History, Step }
@@ -76,7 +77,7 @@ fn World.run(edit self, steps: [Step]) {
 // top or the bottom of the list, and passes over any that has to wait.
 fn World.answer(edit self) -> Bool {
   scripts = @folder()
-  var files = plan.blockers(scripts, @past).map(blocker => blocker.file())
+  var files = blocking.blockers(scripts, @past).map(blocker => blocker.file())
   if @answers_from_bottom { files.reverse() }
   for file in files {
     verdict: Verdict = if @environment.has(script_in(file)) { :done } else { :not_done }

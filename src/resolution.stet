@@ -1,8 +1,8 @@
 // Turns a person's word about a blocking script into the event that records it.
+import ./blocking
 import ./folder { Change, Folder }
 import ./history { Event, History }
 import ./pairing { awaited_by, swapped_from }
-import ./plan
 import ./terms
 
 // Whether the environment has all that the file does, or none of it.
@@ -32,7 +32,7 @@ pub fn event_for(scripts: Folder, past: History, file: Str, verdict: Verdict) ->
     not has_taken_number(scripts, past, scripts.changes[span])
   }
 
-  found = plan.blockers(scripts, past)
+  found = blocking.blockers(scripts, past)
   blocker = found.first_where(each => each.file() == file) else fail Unresolvable.not_blocking(file)
 
   // How the unfinished step ended decides which scripts are applied, so it comes first.
@@ -76,7 +76,7 @@ spec fn is_answer(event: Event, verdict: Verdict) -> Bool {
 }
 
 spec fn is_about(event: Event, file: Str, scripts: Folder, past: History) -> Bool {
-  any blocker in plan.blockers(scripts, past) {
+  any blocker in blocking.blockers(scripts, past) {
     blocker.file() == file and match (event, blocker) {
       (:marked_done | :marked_not_done, :half_finished(_)) => true
       (:renumbered(was, now) | :told_apart(was, now), _) => blocker == :renumbered(was, now)

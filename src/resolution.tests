@@ -1,4 +1,6 @@
+import ./blocking
 import ./fixtures { apply_step, folder_of, history_after }
+import ./plan
 import ./refusal { Refusal }
 import ./undoing
 
@@ -21,7 +23,7 @@ test "a script runs again only if it's resolved as not done" {
 test "accepting one edit doesn't accept the next" {
   var past = history_after(["1_a=one"])
   expect plan_after(["1_a=two"], edit past, "1_a", :done) == []
-  expect plan.blockers(folder_of([each("1_a=one", "1_a=three")]), past) is [:edited(_)]
+  expect blocking.blockers(folder_of([each("1_a=one", "1_a=three")]), past) is [:edited(_)]
 }
 
 test "a script that failed and was then changed has to be resolved twice" {
@@ -34,7 +36,7 @@ test "a script that failed and was then changed has to be resolved twice" {
 test "a removed script's number isn't free for another" {
   var past = history_after(["1_a=one"])
   expect plan_after([], edit past, "1_a", :done) == []
-  expect plan.blockers(folder_of(["1_b=other"]), past) is [:edited(_)]
+  expect blocking.blockers(folder_of(["1_b=other"]), past) is [:edited(_)]
 }
 
 test "a script that blocks nothing can't be resolved" {
@@ -61,7 +63,7 @@ test "accepting a longer list of originals doesn't count the new one as applied"
 fn problems_after(entries: [Str], edit past: History, file: Str, verdict: Verdict) -> List<Text> {
   scripts = folder_of(entries)
   past.record(event_for(scripts, past, file, verdict))
-  plan.blockers(scripts, past).map(blocker => blocker.message())
+  blocking.blockers(scripts, past).map(blocker => blocker.message())
 }
 
 fn undo_order(entries: [Str], past: History) -> List<Text> {
@@ -109,21 +111,21 @@ test "a different change isn't taken for that script again, but may be for anoth
 
   _ = problems_after(["3_c=same"], edit past, "1_a", :done)
   expect plan_after(["03_renamed=same"], edit past, "2_b", :done) == ["03_renamed"]
-  expect plan.blockers(folder_of(["4_c=same"]), past) is [:renumbered(_, _)]
+  expect blocking.blockers(folder_of(["4_c=same"]), past) is [:renumbered(_, _)]
 }
 
 test "calling one text a different change says nothing about the next" {
   var past = history_after(["1_a=one"])
   _ = problems_after(["1_a=two", "2_b=one"], edit past, "2_b", :not_done)
   expect plan_after(["1_a=two", "2_b=one"], edit past, "1_a", :done) == ["2_b"]
-  expect plan.blockers(folder_of(["2_a=two"]), past) is [:renumbered(_, _), :missing(_)]
+  expect blocking.blockers(folder_of(["2_a=two"]), past) is [:renumbered(_, _), :missing(_)]
 }
 
 test "a removed script that comes back with a new number is watched again" {
   var past = history_after(["1_a=a"])
   _ = plan_after([], edit past, "1_a", :done)
   expect plan_after(["2_a=a"], edit past, "2_a", :done) == []
-  expect plan.blockers(folder_of([]), past) is [:missing(_)]
+  expect blocking.blockers(folder_of([]), past) is [:missing(_)]
 }
 
 test "a half-finished script is resolved before a renumbered one" {
@@ -190,7 +192,7 @@ test "a script that took a deleted one's number keeps its own place for undoing"
 test "a deleted script whose number was taken is still known when it comes back" {
   var past = history_after(["1_a=a", "2_b=b"])
   _ = problems_after(["1_b=b"], edit past, "1_b", :done)
-  expect plan.blockers(folder_of(["1_b=b", "3_a=a"]), past) is [:renumbered(_, _), ..]
+  expect blocking.blockers(folder_of(["1_b=b", "3_a=a"]), past) is [:renumbered(_, _), ..]
 }
 
 test "a script that took an edited one's number is resolved first, and keeps its place" {

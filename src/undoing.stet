@@ -1,8 +1,8 @@
 // Decides what an `undo` runs.
+import ./blocking { refuse_if_blocked }
 import ./folder { Folder }
 import ./history { History, Step }
 import ./names { Number }
-import ./plan { refuse_if_blocked }
 import ./refusal { Refusal }
 import ./terms { has_undos_from, is_none_renumbered, is_settled, is_split_at, is_untouched }
 
