@@ -2,6 +2,7 @@
 import ./folder { Folder }
 import ./history { History, Step }
 import ./plan
+import ./refusal { LateArrival }
 
 // Each entry is a file's name, which may be followed by "=" and its text.
 pub fn folder_of(entries: [Str]) -> Folder {
@@ -25,3 +26,7 @@ pub fn history_after(entries: [Str]) -> History {
 }
 
 pub fn apply_step(entry: Str) -> Step { :apply(folder_of([entry]).changes.values()[0]) }
+
+pub fn late(file: Text, unlisted_by: Text? = none) -> LateArrival {
+  LateArrival { file, unlisted_by }
+}

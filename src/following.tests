@@ -1,4 +1,4 @@
-import ./fixtures { apply_step, folder_of, history_after }
+import ./fixtures { apply_step, folder_of, history_after, late }
 import ./plan { Scope }
 import ./refusal { Refusal }
 import ./resolution
@@ -56,7 +56,9 @@ test "a tried consolidated script doesn't reach past the stop" {
   expect planned(entries, fresh, history_after(entries[..1])) fails Refusal.untried("staging", [1])
   expect planned(entries, fresh, history_after(entries), Scope { allows_late: true })
     == ["1-3_all", "2_late"]
-  expect planned(entries, fresh, history_after(entries)) fails Refusal.late([], [_])
+  expect planned(entries, fresh, history_after(entries)) fails Refusal.late([
+    late("2_late", "1-3_all"),
+  ])
   expect planned(entries, fresh, fresh) == ["held 1"]
 }
 
@@ -70,7 +72,7 @@ test "only a late arrival that would run has to be allowed" {
   expect planned(entries, past, history_after(["2_b", "3_c"])) == ["held 1"]
 
   staging = history_after(["1_a", "3_c"])
-  expect planned(entries, past, staging) fails Refusal.late(["1_a"], [])
+  expect planned(entries, past, staging) fails Refusal.late([late("1_a")])
   expect planned(entries, past, staging, Scope { allows_late: true }) == ["1_a", "held 2"]
 }
 

@@ -4,7 +4,7 @@ import ./folder { Change, Folder, Source, are_apart, are_in_order }
 import ./following { Leader }
 import ./history { History, Step }
 import ./names { Number }
-import ./refusal { Refusal, Unlisted }
+import ./refusal { LateArrival, Refusal }
 import ./terms {
   are_one_after_another, is_another_change, is_none_renumbered, is_planned, is_settled, is_tried,
   is_untouched,
@@ -341,26 +341,25 @@ fn refuse_if_late(changes: [Change], past: History) {
 
   highest = past.highest_number()
   late = changes.filter(change => is_late(change, highest))
-  unlisted = unlisted_in(changes)
-  if not late.is_empty() or not unlisted.is_empty() {
-    fail Refusal.late(late.map(change => change.source.file), unlisted)
-  }
+  arrivals = late.map(change => LateArrival { file: change.source.file }) + unlisted_in(changes)
+  if not arrivals.is_empty() { fail Refusal.late(arrivals) }
 }
 
-pub fn is_late(change: Change, highest_applied: Number?) -> Bool {
-  highest_applied is some(highest) and change.span().first < highest
+// `highest_before` is a number that's made before this script, by an earlier run or by this plan.
+pub fn is_late(change: Change, highest_before: Number?) -> Bool {
+  highest_before is some(highest) and change.span().first < highest
 }
 
 // Returns the scripts that would run after one that reaches a higher number. They run in order of
 // their first numbers, so that one is always consolidated.
-fn unlisted_in(changes: [Change]) -> List<Unlisted> {
+fn unlisted_in(changes: [Change]) -> List<LateArrival> {
   claim if result.is_empty() { are_one_after_another(changes) }
 
-  var found = List<Unlisted>(), furthest: Size = 0
+  var found = List<LateArrival>(), furthest: Size = 0
   for at in 1..changes.size {
     (change, earlier) = (changes[at], changes[furthest])
     if is_late(change, earlier.span().last) {
-      found.push(Unlisted { file: change.source.file, consolidated: earlier.source.file })
+      found.push(LateArrival { file: change.source.file, unlisted_by: earlier.source.file })
     }
 
     if change.span().last > earlier.span().last { furthest = at }

@@ -1,4 +1,4 @@
-import ./fixtures { apply_step, folder_of, history_after }
+import ./fixtures { apply_step, folder_of, history_after, late }
 
 fn planned(entries: [Str], past: History, last: Number = Int.max_value()) -> List<Text> {
   forward(folder_of(entries), past, Scope { last }).steps.map(step => step.source().file)
@@ -40,7 +40,7 @@ test "a new name with the same number and text is no edit" {
 test "a late arrival is refused, along with all that follows it" {
   past = history_after(["1_a", "3_c"])
   entries: [Str] = ["0_z", "1_a", "2_b", "3_c", "4_d"]
-  expect planned(entries, past) fails Refusal.late(["0_z", "2_b"], [])
+  expect planned(entries, past) fails Refusal.late([late("0_z"), late("2_b")])
   expect forward(folder_of(entries), past, Scope { allows_late: true }).steps
     == [apply_step("0_z"), apply_step("2_b"), apply_step("4_d")]
 }
@@ -81,11 +81,9 @@ test "a late arrival among the originals isn't taken for one of them" {
   entries: [Str] = ["1-3_all=runonce replaces: 1 3", "2_late"]
   expect history_after(entries).applied.map(applied => applied.change.source.file)
     == ["1-3_all", "2_late"]
-  expect planned(entries, History.new()) fails Refusal.late([], [unlisted("2_late", "1-3_all")])
-  expect planned(entries, history_after(entries[..1])) fails Refusal.late(["2_late"], [])
+  expect planned(entries, History.new()) fails Refusal.late([late("2_late", "1-3_all")])
+  expect planned(entries, history_after(entries[..1])) fails Refusal.late([late("2_late")])
 }
-
-fn unlisted(file: Text, consolidated: Text) -> Unlisted { Unlisted { file, consolidated } }
 
 test "it isn't late where the originals run in the consolidated script's place" {
   entries: [Str] = ["1-3_all=runonce replaces: 1 3", "1_a", "2_b", "3_c"]
@@ -101,10 +99,12 @@ test "one refusal names every late arrival, and the consolidated script that rea
     "4-7_y=runonce replaces: 4 7",
     "6_f",
   ]
-  expect planned(entries + ["8_h"], history_after(["2_b"])) fails Refusal.late(
-    ["1-5_x"],
-    [unlisted("3_c", "1-5_x"), unlisted("4-7_y", "1-5_x"), unlisted("6_f", "4-7_y")],
-  )
+  expect planned(entries + ["8_h"], history_after(["2_b"])) fails Refusal.late([
+    late("1-5_x"),
+    late("3_c", "1-5_x"),
+    late("4-7_y", "1-5_x"),
+    late("6_f", "4-7_y"),
+  ])
 }
 
 test "only the text that an environment ran counts as edited there" {

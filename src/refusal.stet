@@ -2,12 +2,17 @@
 import ./blocking { Blocker }
 import ./names { Number }
 
-// A script inside the range of a consolidated one that doesn't list it, and that would run first.
-pub data Unlisted { file: Text, consolidated: Text }
+// A script that would make a change after a higher one.
+pub data LateArrival {
+  file: Text,
+  // The consolidated script in the same plan that would make the higher change, and doesn't list
+  // this one. It's none if the higher change is already in effect.
+  unlisted_by: Text? = none,
+}
 
 pub type Refusal =
   | blocked(List<Blocker>)
-  | late(files: List<Text>, unlisted: List<Unlisted>)
+  | late(List<LateArrival>)
   | stranded(consolidated: Text, missing: List<Number>)
   | leader_blocked(leader: Text, found: List<Blocker>)
   | leader_running(leader: Text, file: Text)
@@ -20,10 +25,9 @@ pub type Refusal =
 pub fn Refusal.lines(self) -> List<Text> {
   match self {
     :blocked(found) => found.map(blocker => blocker.message()) + [how_to_resolve]
-    :late(files, unlisted) => {
-      var lines = files.map(file => "{file} arrived late: a higher number has already been applied")
-      lines.append(unlisted.map(each => each.message()))
-      if not unlisted.is_empty() { lines.push(how_to_check_list) }
+    :late(arrivals) => {
+      var lines = arrivals.map(arrival => arrival.message())
+      if arrivals.any(arrival => arrival.unlisted_by is not none) { lines.push(how_to_check_list) }
       lines + ["to run late arrivals out of order, pass --allow-late"]
     }
     :stranded(consolidated, missing) => [
@@ -48,8 +52,12 @@ pub fn Refusal.lines(self) -> List<Text> {
   }
 }
 
-fn Unlisted.message(self) -> Text {
-  "{@file} is a late arrival: {@consolidated} would make a higher number first, and doesn't list it"
+fn LateArrival.message(self) -> Text {
+  match @unlisted_by {
+    none => "{@file} arrived late: a higher number has already been applied"
+    some(consolidated) => "{@file} is a late arrival: {consolidated} would make a higher number "
+      + "first, and doesn't list it"
+  }
 }
 
 const how_to_resolve: Text =

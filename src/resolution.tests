@@ -1,5 +1,5 @@
 import ./blocking
-import ./fixtures { apply_step, folder_of, history_after }
+import ./fixtures { apply_step, folder_of, history_after, late }
 import ./plan
 import ./refusal { Refusal }
 import ./undoing
@@ -56,7 +56,7 @@ test "accepting a longer list of originals doesn't count the new one as applied"
     edit past,
     "1-3_all",
     :done,
-  ) fails Refusal.late(["2_b"], [])
+  ) fails Refusal.late([late("2_b")])
 }
 
 // Resolves the file, and returns what still blocks.
@@ -80,10 +80,9 @@ test "a renumbered script keeps its place for undoing, and makes no repeat scrip
 
 test "a renumbered script's old number is free" {
   var past = history_after(["1_a=a", "2_b=b"])
-  expect plan_after(["1_a=a", "2_c=c", "3_b=b"], edit past, "3_b", :done) fails Refusal.late(
-    ["2_c"],
-    [],
-  )
+  expect plan_after(["1_a=a", "2_c=c", "3_b=b"], edit past, "3_b", :done) fails Refusal.late([
+    late("2_c"),
+  ])
   expect plan_after(["1_a=a", "2_b=b", "3_c=c"], edit past, "2_b", :done) == ["3_c"]
 }
 
