@@ -75,16 +75,8 @@ pub fn forward(scripts: Folder, past: History, scope: Scope, leader: Leader? = n
     }
   }
 
-  // A late arrival has to be allowed.
-  claim if succeeds and not scope.allows_late {
-    every step in result.steps {
-      if step is :apply(change) {
-        every number in past.numbers { number <= change.span().first }
-      }
-    }
-  }
-
-  // Unless it is, no change is made after a higher one, from an earlier run or from this one.
+  // Unless late arrivals are allowed, no change is made after a higher one, from an earlier run or
+  // from this one.
   claim if succeeds and not scope.allows_late {
     every at, step in result.steps {
       if step is :apply(change) {
