@@ -39,11 +39,9 @@ pub fn show_plan(
   is_ahead: Bool,
 ) {
   past = settled_history(journals, environment)
-  folder = scripts.load(script_folder)
-  leader = if is_ahead { none } else { read_leader(journals, folder, past) }
-  planned = plan.forward(folder, past, scope, leader)
+  (planned, leader) = make_plan(script_folder, journals, past, scope, is_ahead)
   show_steps(planned.steps)
-  if leader is some(followed) { show_holds(planned, followed.environment) }
+  show_holds(planned, leader)
 }
 
 pub fn apply(
@@ -91,12 +89,10 @@ pub fn apply(
   }
 
   var log = journal.open(journals, environment)
-  folder = scripts.load(script_folder)
-  leader = if is_ahead { none } else { read_leader(journals, folder, log.past) }
-  planned = plan.forward(folder, log.past, scope, leader)
-  if planned.steps.is_empty() { say("nothing to do") }
+  (planned, leader) = make_plan(script_folder, journals, log.past, scope, is_ahead)
+  say_if_nothing_to_do(planned.steps)
   execute.run_all(edit log, planned.steps, script_folder, runner)
-  if leader is some(followed) { show_holds(planned, followed.environment) }
+  show_holds(planned, leader)
 }
 
 pub fn show_undo(script_folder: Path, journals: Path, environment: Environment, depth: Depth) {
@@ -138,6 +134,8 @@ pub fn undo(
   undo_in(edit log, script_folder, depth, runner)
 }
 
+// This is apart from `undo` for the sake of its claim, which compares the history before and after.
+// A claim can only do that for a parameter, and in `undo` the journal is a local.
 fn undo_in(edit log: journal.Journal, script_folder: Path, depth: Depth, runner: Runner) {
   // After going back to a change, none above it is in effect, and all the others still are.
   claim if succeeds and depth is :to(last) {
@@ -147,7 +145,7 @@ fn undo_in(edit log: journal.Journal, script_folder: Path, depth: Depth, runner:
   }
 
   steps = undoing.backward(scripts.load(script_folder), log.past, depth)
-  if steps.is_empty() { say("nothing to do") }
+  say_if_nothing_to_do(steps)
   execute.run_all(edit log, steps, script_folder, runner)
 }
 
@@ -218,6 +216,52 @@ pub fn show_status(script_folder: Path, journals: Path, named: [Environment]) {
   io.write_stdout(comparison.render(scripts.load(script_folder), columns))
 }
 
+// Waits for any run to end, since its current script would look half-finished.
+fn settled_history(journals: Path, environment: Environment) -> History {
+  journal.load(journals, environment, wait: forever).contents.past
+}
+
+// Returns the plan that `plan` shows and `apply` runs, and any leader that it went by.
+fn make_plan(
+  script_folder: Path,
+  journals: Path,
+  past: History,
+  scope: Scope,
+  is_ahead: Bool,
+) -> (Plan, Leader?) {
+  folder = scripts.load(script_folder)
+  leader = if is_ahead { none } else { read_leader(journals, folder, past) }
+  (plan.forward(folder, past, scope, leader), leader)
+}
+
+// It never waits for the leader and keeps no lock on it, since that may be following this one.
+fn read_leader(journals: Path, folder: Folder, past: History) -> Leader? {
+  environment = try past.leader
+
+  // The follower's own blocking scripts come first, even if the leader's journal can't be read.
+  blocking.refuse_if_blocked(folder, past)
+  snapshot = journal.load(journals, environment, wait: 0s)
+  Leader(environment, snapshot.contents.past, snapshot.is_in_use)
+}
+
+fn show_holds(planned: Plan, leader: Leader?) {
+  name = (leader else return).environment
+  if planned.held_change is some(number) { say("held change {number}: not tried in {name}") }
+  if planned.held_repeat is some(source) { say("held {source.file}: not tried in {name}") }
+}
+
+fn show_steps(steps: [Step]) {
+  say_if_nothing_to_do(steps)
+  for step in steps { say(step.text()) }
+}
+
+fn say_if_nothing_to_do(steps: [Step]) {
+  if steps.is_empty() { say("nothing to do") }
+}
+
+// File names and journals come from other people, so their control characters aren't printed.
+fn say(line: Str) { Console.print(printf.replace_control_chars(line)) }
+
 spec fn is_read_from(folder: Folder, script_folder: Path) -> Bool {
   last scripts.load(from) returned loaded
     and identical(from, script_folder)
@@ -245,31 +289,3 @@ spec fn has_said_holds(planned: Plan, leader: Str) -> Bool {
       say("held {source.file}: not tried in {leader}") called
     })
 }
-
-// Waits for any run to end, since its current script would look half-finished.
-fn settled_history(journals: Path, environment: Environment) -> History {
-  journal.load(journals, environment, wait: forever).contents.past
-}
-
-// It never waits for the leader and keeps no lock on it, since that may be following this one.
-fn read_leader(journals: Path, folder: Folder, past: History) -> Leader? {
-  environment = try past.leader
-
-  // The follower's own blocking scripts come first, even if the leader's journal can't be read.
-  blocking.refuse_if_blocked(folder, past)
-  snapshot = journal.load(journals, environment, wait: 0s)
-  Leader(environment, snapshot.contents.past, snapshot.is_in_use)
-}
-
-fn show_holds(planned: Plan, leader: Str) {
-  if planned.held_change is some(number) { say("held change {number}: not tried in {leader}") }
-  if planned.held_repeat is some(source) { say("held {source.file}: not tried in {leader}") }
-}
-
-fn show_steps(steps: [Step]) {
-  if steps.is_empty() { say("nothing to do") }
-  for step in steps { say(step.text()) }
-}
-
-// File names and journals come from other people, so their control characters aren't printed.
-fn say(line: Str) { Console.print(printf.replace_control_chars(line)) }
