@@ -43,16 +43,16 @@ type Command =
   | list  // check the script folder, and list its scripts
   | init(environment: Environment)  // start a journal for a new environment
   | status(environments: List<Environment>)  // compare these environments, or all
-  | plan(environment: Environment, Plan)  // show what apply would run
-  | apply(environment: Environment, Apply)  // run what remains
-  | plan_undo(environment: Environment, PlanUndo)  // show what undo would run
-  | undo(environment: Environment, Undo)  // undo the latest scripts, by --count or --to
-  | resolve(environment: Environment, file: Text, Resolve)  // settle a blocking script
+  | plan(environment: Environment, PlanOptions)  // show what apply would run
+  | apply(environment: Environment, ApplyOptions)  // run what remains
+  | plan_undo(environment: Environment, PlanUndoOptions)  // show what undo would run
+  | undo(environment: Environment, UndoOptions)  // undo the latest scripts, by --count or --to
+  | resolve(environment: Environment, file: Text, ResolveOptions)  // settle a blocking script
   | follow(environment: Environment, leader: Environment)  // run only what the leader has tried
   | unfollow(environment: Environment)  // stop following a leader
   | history(environment: Environment)  // show all that has happened, in order
 
-data Plan {
+data PlanOptions {
   to: Number?,       // stop after this change
   allow_late: Bool,  // include scripts numbered below one that was already applied
   ahead: Bool,       // ignore the leader this once
@@ -64,7 +64,7 @@ type Word =
   | dashes
   | word(cli.AnyText)  // for the runner; any other word is refused
 
-data Apply {
+data ApplyOptions {
   words: List<Word>,
   run: cli.Setting?,  // run each script as PROGRAM ARGUMENTS... SCRIPT (required)
   to: Number?,        // stop after this change
@@ -74,19 +74,19 @@ data Apply {
 
 type Count = Size where it > 0
 
-data PlanUndo {
+data PlanUndoOptions {
   count: Count?,  // how many scripts to undo, 1 by default
   to: Number?,    // undo every script above this change, in place of --count
 }
 
-data Undo {
+data UndoOptions {
   words: List<Word>,
   run: cli.Setting?,  // run each undo script as PROGRAM ARGUMENTS... SCRIPT (required)
   count: Count?,      // how many scripts to undo, 1 by default
   to: Number?,        // undo every script above this change, in place of --count
 }
 
-data Resolve {
+data ResolveOptions {
   verdict: Verdict,  // whether the environment has all that the file does, or none of it
 }
 
@@ -95,11 +95,11 @@ Options is cli.Cli {
 }
 
 Word is cli.Cli { dashes as "--", word as "RUNNER_WORDS" }
-Plan is cli.Cli { to as "--to NUMBER" }
-Apply is cli.Cli { run as "--run PROGRAM", to as "--to NUMBER" }
-PlanUndo is cli.Cli { to as "--to NUMBER" }
-Undo is cli.Cli { run as "--run PROGRAM", to as "--to NUMBER" }
-Resolve is cli.Cli { verdict as "--as" }
+PlanOptions is cli.Cli { to as "--to NUMBER" }
+ApplyOptions is cli.Cli { run as "--run PROGRAM", to as "--to NUMBER" }
+PlanUndoOptions is cli.Cli { to as "--to NUMBER" }
+UndoOptions is cli.Cli { run as "--run PROGRAM", to as "--to NUMBER" }
+ResolveOptions is cli.Cli { verdict as "--as" }
 
 const refused: u8 = 1
 const bad_input: u8 = 2
