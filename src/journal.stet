@@ -125,53 +125,65 @@ fn parse(environment: Str, text: [u8]) -> Contents {
   while size < text.size {
     (line, rest) = text[size..].cut('\n')
     line_number = entries.size + 1
-    entry = json.decode_saved<Entry>(line) catch e {
-      if may_hide_a_run(line) {
-        fail Unusable.damaged(environment, line_number, "its zeros may hide scripts that ran")
-      }
-
-      if is_torn(line, rest) { break }
-      fail Unusable.damaged(environment, line_number, "{e}")
+    entry = match judge(line, rest) {
+      :whole(found) => found
+      :torn => break
+      :damaged(reason) => fail Unusable.damaged(environment, line_number, reason)
     }
 
-    // JSON allows white space after a value, but here it has overwritten the lines that followed.
-    if rest is none and not line.ends_with("}") and not line.ends_with("}\r") {
-      fail Unusable.damaged(environment, line_number, "it ends in blanks")
-    }
-
-    if not entries.is_empty() {
+    if entries.is_empty() {
+      if entry.event is not :created { fail without_beginning(environment) }
+    } else {
       past.record(entry.event) catch e {
         fail Unusable.damaged(environment, line_number, match e {
           history.Impossible(_) => "it contradicts the lines before it"
           history.Misnumbered(_) => "its script's numbers don't run in order as its name says"
         })
       }
-    } else if entry.event is not :created {
-      break
     }
 
     entries.push(entry)
     size = text.size - (rest?.size else 0)
   }
 
-  if entries.is_empty() {
-    fail Unusable.damaged(environment, 1, "its beginning is missing")
-  }
-
+  if entries.is_empty() { fail without_beginning(environment) }
   Contents { entries, past, size }
 }
 
-// A crash can leave the last line short, or with zeros in it. It's safe to drop such a line: no
-// script starts until its line is on the disk, and one whose end is lost counts as half-finished.
-// Any other bytes there may have overwritten whole lines.
-fn is_torn(line: [u8], rest: [u8]?) -> Bool {
-  after = rest else return line.has(0) or torn.is_unfinished_line(line)
-  after.is_empty() and line.has(0)
+fn without_beginning(environment: Str) -> Unusable {
+  :damaged(environment, 1, "its beginning is missing")
 }
+
+type Line =
+  | whole(Entry)
+  | torn  // It's the last, and a crash could have left it like this.
+  | damaged(reason: Text)
 
 // A line that starts a script and any other line take more than this together.
 const max_zeroed_line_bytes = 200
 
-// A disk can also lose a whole block, with the ends of its lines. That looks like one torn line,
-// so a line with zeros is only safe to drop if it's too short to have been two.
-fn may_hide_a_run(line: [u8]) -> Bool { line.has(0) and line.size > max_zeroed_line_bytes }
+// `rest` is what follows the line's newline, or none if it has no newline.
+//
+// A crash can leave the last line short, or with zeros in it. It's safe to drop such a line: no
+// script starts until its line is on the disk, and one whose end is lost counts as half-finished.
+// Anything else may have overwritten whole lines, so it's damage.
+fn judge(line: [u8], rest: [u8]?) -> Line {
+  has_newline = rest is not none
+  is_last = (rest?.size else 0) == 0
+  entry = json.decode_saved<Entry>(line) catch e {
+    return if line.has(0) and line.size > max_zeroed_line_bytes {
+      // A disk can lose a whole block, with its newlines, so this may have been several lines.
+      :damaged("its zeros may hide scripts that ran")
+    } else if line.has(0) and is_last {
+      :torn
+    } else if not has_newline and torn.is_unfinished_line(line) {
+      :torn
+    } else {
+      :damaged("{e}")
+    }
+  }
+
+  // JSON allows blanks after a value, but without a newline they may have overwritten later lines.
+  is_ended = has_newline or line.ends_with("}") or line.ends_with("}\r")
+  if is_ended { :whole(entry) } else { :damaged("it ends in blanks") }
+}
