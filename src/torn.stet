@@ -148,7 +148,9 @@ fn Reader.number(edit self, low: Number, high: Number) -> Number {
   number
 }
 
-// Some number from `low` to `high` begins with the digits of `start`.
+// Some number from `low` to `high` begins with the digits of `start`. One that's too small needs
+// more digits. Adding them could overflow, so this takes a digit off each bound instead: 12 could
+// begin a number from 100 to 125, since it lies from 10 to 12.
 fn could_begin_number(start: Number, low: Number, high: Number) -> Bool {
   if start < low { could_begin_number(start, low / 10, high / 10) } else { start <= high }
 }
@@ -194,6 +196,9 @@ fn Reader.string(edit self, could_begin: fn(Str) -> Bool) -> Text {
 }
 
 fn Reader.char(edit self) -> Char {
+  // The program only escapes ASCII characters, so this tries each of the 128 as it would be
+  // written. That notices an escape that's cut short, and refuses one that JSON allows but the
+  // program never writes, such as \u0041.
   if @rest.starts_with(`\`) {
     for byte in u8(0)..128 {
       if @skips(written_as(Char(byte))) { return Char(byte) }
