@@ -5,51 +5,12 @@ import server/scenarios {
   CommandResult, read_file, read_file_bytes, remove_file, run_command, start_command, wait,
   write_file,
 }
+import ./end_to_end/scenes {
+  applied_lines, apply, apply_production, blocked, history_of, plan_or_apply, plan_undo_or_undo,
+  prints, ran, resolve, staging_journal, stops, undo, with_follower, with_scripts, with_staging,
+}
 
 with scenarios
-
-// The machine starts with these scripts, each of which holds its own name.
-fn with_scripts(files: [Str], scene: fn()) {
-  scenarios.run(main, autostart: false, () => {
-    for file in files { write_file("scripts/{file}", file) }
-    scene()
-  })
-}
-
-// The same, with an environment named staging, and a runner named db that always succeeds.
-fn with_staging(files: [Str], scene: fn()) {
-  with_scripts(files, () => {
-    Exec.register("db", Script {})
-    expect run_command("init staging").exit_code == 0
-    scene()
-  })
-}
-
-fn apply(options: Str = "") -> CommandResult { run_command("apply staging --run db {options}") }
-
-fn undo(options: Str = "") -> CommandResult { run_command("undo staging --run db {options}") }
-
-// The scripts that a runner has been started for, in order.
-fn ran() -> List<Text> {
-  Exec.calls.map(words => words[words.size - 1].trim_prefix("scripts/"))
-}
-
-fn prints(lines: [Str]) -> CommandResult {
-  CommandResult { stdout: lines.map(line => "{line}\n").join("") }
-}
-
-fn stops(exit_code: Int, message: Str) -> CommandResult {
-  CommandResult { exit_code, stderr: "runonce: {message}\n" }
-}
-
-fn blocked(message: Str) -> CommandResult {
-  hint = "check the environment, and then run: runonce resolve ENVIRONMENT FILE --as done|not-done"
-  stops(1, "{message}\nrunonce: {hint}")
-}
-
-fn resolve(file: Str, verdict: Str) -> CommandResult {
-  run_command("resolve staging {file} --as {verdict}")
-}
 
 test "list gives the scripts in order, and leaves out what can't be one" {
   with_scripts(["10_b.sql", "2_a.sql", "2_a.sql~", ".keep", "README.md", "data/x.csv"], () => {
@@ -116,7 +77,7 @@ test "a stray word is refused, and never reaches the runner" {
   with_staging(["1_a", "1_a.undo", "2_b"], () => {
     _ = apply("--to 1")
     _ = run_command("init production")
-    journal_before = read_file("journals/staging.journal")
+    journal_before = read_file(staging_journal)
     (command, word) = each(
       ("apply staging production --run db", "production"),
       ("apply staging 1 --run db", "1"),
@@ -125,7 +86,7 @@ test "a stray word is refused, and never reaches the runner" {
     )
 
     expect run_command(command) == refuses_word(word)
-    expect ran() == ["1_a"] and read_file("journals/staging.journal") == journal_before
+    expect ran() == ["1_a"] and read_file(staging_journal) == journal_before
   })
 }
 
@@ -184,7 +145,7 @@ test "the runner gets just what follows --, and any other word is refused" (
 ) {
   with_staging(["1_a", "1_a.undo", "2_b"], () => {
     _ = apply("--to 1")
-    journal_before = read_file("journals/staging.journal")
+    journal_before = read_file(staging_journal)
     (start, script) = each(
       ("apply --to 2 staging", "2_b"),
       ("undo staging --count 1", "1_a.undo"),
@@ -197,7 +158,7 @@ test "the runner gets just what follows --, and any other word is refused" (
 
     if given.first_where(part => not part.is_option) is some(stray) {
       expect outcome == refuses_word(stray.words[0])
-      expect ran() == ["1_a"] and read_file("journals/staging.journal") == journal_before
+      expect ran() == ["1_a"] and read_file(staging_journal) == journal_before
     } else {
       words = groups.map(group => group.flat_map(part => part.words.map(word => "{word}")))
       expect outcome.exit_code == 0
@@ -285,8 +246,8 @@ test "a signal lets the current script finish" {
 
 test "a journal's torn or unended last line is mended before more is added" {
   with_staging(["1_a.sql"], () => {
-    text = read_file("journals/staging.journal") else panic("init made it")
-    write_file("journals/staging.journal", text.trim() + each("", "\n\{\"at\":"))
+    text = read_file(staging_journal) else panic("init made it")
+    write_file(staging_journal, text.trim() + each("", "\n\{\"at\":"))
     expect apply() == prints(["apply 1_a.sql"])
     expect apply() == prints(["nothing to do"])
   })
@@ -314,7 +275,7 @@ test "resolving each blocker lets the run go on, and shows in the history" {
     expect resolve("1_a.sql", "done") == prints(["resolved 1_a.sql"])
     expect apply() == prints(["apply 2_b.sql"])
 
-    expect run_command("history staging").stdout.lines().map(line => line.cut(' ').1?.trim()) == [
+    expect history_of("staging") == [
       "created",
       "apply 1_a.sql",
       "finished",
@@ -371,11 +332,6 @@ test "an undo that can't go all the way doesn't begin" {
   })
 }
 
-// What `plan-undo` and `undo` both answer.
-fn plan_undo_or_undo(options: Str) -> CommandResult {
-  run_command("{each("plan-undo staging", "undo staging --run db")} {options}")
-}
-
 test "an undo can go back to a change, which is written as for apply" {
   with_staging(["1_a", "2_b", "2_b.undo", "3_c", "3_c.undo"], () => {
     _ = apply()
@@ -390,9 +346,9 @@ test "an undo can go back to a change, which is written as for apply" {
 test "with nothing above that change, nothing is recorded and no repeat script falls due" {
   with_staging(["1_a", "1_a.undo", "views.repeat"], () => {
     _ = apply()
-    journal_before = read_file("journals/staging.journal")
+    journal_before = read_file(staging_journal)
     expect plan_undo_or_undo("--to {each(1, 2)}") == prints(["nothing to do"])
-    expect read_file("journals/staging.journal") == journal_before
+    expect read_file(staging_journal) == journal_before
     expect apply() == prints(["nothing to do"]) and ran() == ["1_a", "views.repeat"]
 
     write_file("scripts/1_a", "edited")
@@ -405,11 +361,11 @@ test "a late arrival in the way stops even the scripts that could be undone" {
     _ = apply()
     for file in ["2_b", "2_b.undo", "4_d", "4_d.undo"] { write_file("scripts/{file}", "") }
     _ = apply("--allow-late")
-    journal_before = read_file("journals/staging.journal")
+    journal_before = read_file(staging_journal)
     expect plan_undo_or_undo("--to 2")
       == stops(1, "2_b has to stay, but was applied after 3_c, so nothing was undone")
     expect ran() == ["1_a", "3_c", "2_b", "4_d"]
-    expect read_file("journals/staging.journal") == journal_before
+    expect read_file(staging_journal) == journal_before
 
     expect undo("--to 1") == prints(["undo 4_d.undo", "undo 2_b.undo", "undo 3_c.undo"])
     expect apply("--to 2") == prints(["apply 2_b"])
@@ -556,20 +512,6 @@ const cents = "update users set cents = cents * 100;\n"
 const orders = "create table orders(id int);\n"
 const users_and_orders = "-- runonce replaces: 1 2\n{users}{orders}"
 
-// The lines that the first release wrote for a script that it applied.
-fn applied_lines(file: Str, number: Int, text: Str) -> Text {
-  at = `{"at":"2027-01-06T00:00:00Z","event":`
-  source = `{"file":"` + file + `","checksum":"` + folder.checksum_of(text) + `"}`
-  at
-    + `{"started":{"apply":{"source":`
-    + source
-    + `,"numbers":[`
-    + "{number}]}}}}\n"
-    + at
-    + `"finished"}`
-    + "\n"
-}
-
 // Production has 001_users.sql, and staging also has 002_cents.sql, which isn't in the folder.
 fn with_cents_applied(scene: fn()) {
   with_scripts([], () => {
@@ -579,7 +521,7 @@ fn with_cents_applied(scene: fn()) {
       + "\n"
       + applied_lines("001_users.sql", 1, users)
     write_file("journals/production.journal", start)
-    write_file("journals/staging.journal", start + applied_lines("002_cents.sql", 2, cents))
+    write_file(staging_journal, start + applied_lines("002_cents.sql", 2, cents))
     scene()
   })
 }
@@ -744,8 +686,8 @@ test "as a different change, it runs, and its old number stays applied" {
 
 test "where its new number was applied too, it's a swap, and keeps its place for undoing" {
   with_cents_beside_consolidated(() => {
-    text = read_file("journals/staging.journal") else panic("it was just written")
-    write_file("journals/staging.journal", text + applied_lines("003_orders.sql", 3, orders))
+    text = read_file(staging_journal) else panic("it was just written")
+    write_file(staging_journal, text + applied_lines("003_orders.sql", 3, orders))
     write_file("scripts/002_orders.undo.sql", "drop table orders;\n")
     write_file("scripts/003_cents.undo.sql", "update users set cents = cents / 100;\n")
     expect apply() == blocked("003_cents.sql was edited after it was applied")
@@ -759,7 +701,7 @@ test "another script's undo script stops every command that reads the folder" {
   with_staging(["001_users.sql", "002_orders.sql", "003_cents.sql"], () => {
     _ = apply("--to 2")
     write_file("scripts/002_cents.undo.sql", "update users set cents = cents / 100;\n")
-    journal_before = read_file("journals/staging.journal")
+    journal_before = read_file(staging_journal)
     command = each(
       "undo staging --run db",
       "plan-undo staging",
@@ -773,7 +715,7 @@ test "another script's undo script stops every command that reads the folder" {
     expect run_command(command)
       == stops(2, "002_cents.undo.sql isn't named after 002_orders.sql, which has its number")
     expect ran() == ["001_users.sql", "002_orders.sql"]
-    expect read_file("journals/staging.journal") == journal_before
+    expect read_file(staging_journal) == journal_before
   })
 }
 
@@ -804,19 +746,6 @@ test "originals may be listed in a comment that's closed" {
     expect run_command("list") == prints(["1-3_all.sql", "2_b.sql", "4-5_more.xml"])
     expect run_command("plan staging") == prints(["apply 1-3_all.sql", "apply 4-5_more.xml"])
   })
-}
-
-// The same as `with_staging`, and production follows staging.
-fn with_follower(files: [Str], scene: fn()) {
-  with_staging(files, () => {
-    expect run_command("init production").exit_code == 0
-    expect run_command("follow production staging") == prints(["production follows staging"])
-    scene()
-  })
-}
-
-fn history_of(environment: Str) -> List<Text> {
-  run_command("history {environment}").stdout.lines().map(line => line.cut(' ').1?.trim() else "")
 }
 
 test "following is kept in the follower's journal, and runs nothing" {
@@ -863,15 +792,6 @@ test "a blocked environment can follow and be followed, and stays blocked" {
     expect resolve("1_a", "done") == prints(["resolved 1_a"])
     expect apply() == prints(["nothing to do"])
   })
-}
-
-fn apply_production(options: Str = "") -> CommandResult {
-  run_command("apply production --run db {options}")
-}
-
-// What `plan` and `apply` both answer for a follower.
-fn plan_or_apply(options: Str = "") -> CommandResult {
-  run_command("{each("plan production", "apply production --run db")} {options}")
 }
 
 fn refuses_to_follow(leader: Str, message: Str) -> CommandResult {
@@ -968,8 +888,8 @@ test "--ahead ignores the leader once, and unfollow for good" {
 test "a leader's missing or damaged journal stops all but --ahead, undoing and resolving" {
   with_follower(["1_a", "1_a.undo"], () => {
     is_missing = each(false, true)
-    write_file("journals/staging.journal", "")
-    if is_missing { remove_file("journals/staging.journal") }
+    write_file(staging_journal, "")
+    if is_missing { remove_file(staging_journal) }
     expect plan_or_apply() == stops(
       2,
       if is_missing {
@@ -1004,11 +924,11 @@ test "only the direct leader matters" {
 test "a follower doesn't even mend its leader's torn last line" {
   with_follower(["1_a"], () => {
     _ = apply()
-    torn = (read_file("journals/staging.journal") else panic("init made it")) + `{"at":`
-    write_file("journals/staging.journal", torn)
+    torn = (read_file(staging_journal) else panic("init made it")) + `{"at":`
+    write_file(staging_journal, torn)
     expect run_command("follow production staging").exit_code == 0
     expect plan_or_apply() == prints(["apply 1_a"])
-    expect read_file("journals/staging.journal") == torn
+    expect read_file(staging_journal) == torn
   })
 }
 
@@ -1093,8 +1013,6 @@ test "a release is rolled back in each environment, as far as its own scripts al
     expect ran() == ran_before + ["040_index.undo.sql", "030_cents.undo.sql"]
   })
 }
-
-const staging_journal = "journals/staging.journal"
 
 // Gives staging this journal, which has to stop a command at that line and be left as it is.
 fn expect_damaged_at(line: Int, text: [u8]) {
