@@ -1109,15 +1109,30 @@ test "scripts in a subfolder are refused, and never passed over" {
   })
 }
 
-test "helpers and ignored names in subfolders are passed over, beside a torn journal" {
+test "helpers and ignored names in subfolders are passed over" {
   beside: [Str] = [
     "include/helpers.sql", "include/4_d.sh~", "include/.old/5_e.sh", ".archive/6_f.sh",
   ]
-  with_staging(["1_a.sh", "2_b.sh", "3_c.sh", "undo.repeat.sh"] + beside, () => {
+  with_staging(["1_a.sh"] + beside, () => { expect apply() == prints(["apply 1_a.sh"]) })
+}
+
+test "a repeat script may be called undo" {
+  with_staging(["undo.repeat.sh"], () => { expect apply() == prints(["repeat undo.repeat.sh"]) })
+}
+
+test "an unlisted original isn't late where the originals run" {
+  with_staging(["1_a.sh", "2_b.sh", "3_c.sh"], () => {
     _ = apply("--to 1")
     write_file("scripts/1-3_all.sh", "# runonce replaces: 1 3")
+    expect apply() == prints(["apply 2_b.sh", "apply 3_c.sh"])
+  })
+}
+
+test "a script whose start is torn in the journal is still to run" {
+  with_staging(["1_a.sh", "2_b.sh", "3_c.sh"], () => {
+    _ = apply("--to 1")
     text = read_file(staging_journal) else panic("init made it")
     write_file(staging_journal, text + applied_lines("2_b.sh", 2, "2_b.sh")[..100])
-    expect apply() == prints(["apply 2_b.sh", "apply 3_c.sh", "repeat undo.repeat.sh"])
+    expect apply() == prints(["apply 2_b.sh", "apply 3_c.sh"])
   })
 }
