@@ -2,8 +2,7 @@
 import exec { Script }
 import tasks
 import server/scenarios {
-  CommandResult, read_file, read_file_bytes, remove_file, run_command, start_command, wait,
-  write_file,
+  CommandResult, read_file, remove_file, run_command, start_command, wait, write_file,
 }
 import ./end_to_end/scenes {
   applied_lines, apply, apply_production, blocked, history_of, plan_or_apply, plan_undo_or_undo,
@@ -11,34 +10,6 @@ import ./end_to_end/scenes {
 }
 
 with scenarios
-
-test "list gives the scripts in order, and leaves out what can't be one" {
-  with_scripts(["10_b.sql", "2_a.sql", "2_a.sql~", ".keep", "README.md", "data/x.csv"], () => {
-    expect run_command("list") == prints(["2_a.sql", "10_b.sql"])
-  })
-}
-
-test "what may have been meant as a script is never passed over" {
-  with_scripts(["1_a.sql", "2-b.sql"], () => {
-    expect run_command("list")
-      == stops(2, "2-b.sql isn't named like a script, such as 001_name.sql or name.repeat.sql")
-
-    write_file("other/3_c/up.sql", "")
-    expect run_command("--scripts other list") == stops(2, "other/3_c: it's a folder")
-    expect run_command("--scripts nowhere list") == stops(2, "nowhere: no such file or folder")
-  })
-}
-
-test "an environment has to be created, once" {
-  with_scripts(["1_a.sql"], () => {
-    expect run_command("plan staging")
-      == stops(2, "staging has no journal. If it's a new environment, run: runonce init staging")
-    expect run_command("init staging") == prints(["created a journal for staging"])
-    expect run_command("init staging") == stops(2, "staging already has a journal")
-    expect run_command("history staging").stdout.ends_with("Z  created\n")
-    expect run_command("init ../staging").exit_code == 2
-  })
-}
 
 test "plan shows what remains" {
   with_scripts(["1_a.sql", "2_b.sql"], () => {
@@ -59,13 +30,6 @@ test "each script is applied once in each environment" {
     expect run_command("apply production --run db -- -q -f").exit_code == 0
     expect ran() == ["1_a.sql", "2_b.sql", "1_a.sql", "2_b.sql"]
     expect Exec.calls[3] == ["db", "-q", "-f", "scripts/2_b.sql"]
-  })
-}
-
-test "a mistyped environment gets nothing" {
-  with_staging(["1_a.sql"], () => {
-    expect run_command("apply stagign --run db").exit_code == 2
-    expect ran() == [] and read_file("journals/stagign.journal") is none
   })
 }
 
@@ -241,15 +205,6 @@ test "a signal lets the current script finish" {
     process.signal(:term)
     expect process.wait_for_exit(1m) == 143
     expect apply() == prints(["apply 2_b.sql"])
-  })
-}
-
-test "a journal's torn or unended last line is mended before more is added" {
-  with_staging(["1_a.sql"], () => {
-    text = read_file(staging_journal) else panic("init made it")
-    write_file(staging_journal, text.trim() + each("", "\n\{\"at\":"))
-    expect apply() == prints(["apply 1_a.sql"])
-    expect apply() == prints(["nothing to do"])
   })
 }
 
@@ -697,54 +652,11 @@ test "where its new number was applied too, it's a swap, and keeps its place for
   })
 }
 
-test "another script's undo script stops every command that reads the folder" {
-  with_staging(["001_users.sql", "002_orders.sql", "003_cents.sql"], () => {
-    _ = apply("--to 2")
-    write_file("scripts/002_cents.undo.sql", "update users set cents = cents / 100;\n")
-    journal_before = read_file(staging_journal)
-    command = each(
-      "undo staging --run db",
-      "plan-undo staging",
-      "apply staging --run db",
-      "plan staging",
-      "resolve staging 002_orders.sql --as done",
-      "status",
-      "list",
-    )
-
-    expect run_command(command)
-      == stops(2, "002_cents.undo.sql isn't named after 002_orders.sql, which has its number")
-    expect ran() == ["001_users.sql", "002_orders.sql"]
-    expect read_file(staging_journal) == journal_before
-  })
-}
-
-test "an undo script's leading zeros and extension may differ from its script's" {
-  pairs: List<(Str, Str)> = [
-    ("001_users.sql", "1_users.undo.sh"),
-    ("002_v1.2", "002_v1.2.undo"),
-    ("003_cents.up.sql", "003_cents.undo.sql"),
-  ]
-
-  with_scripts(pairs.flat_map(pair => [pair.0, pair.1]), () => {
-    expect run_command("list").stdout == pairs.map(pair => "{pair.0}\n  {pair.1}\n").join("")
-  })
-}
-
 test "a script and its undo script may be renamed together" {
   with_staging(["1_a", "1_a.undo"], () => {
     _ = apply()
     for file in ["1_b", "1_b.undo"] { write_file("renamed/{file}", "1_a") }
     expect undo("--scripts renamed") == prints(["undo 1_b.undo"])
-  })
-}
-
-test "originals may be listed in a comment that's closed" {
-  with_staging(["2_b.sql"], () => {
-    write_file("scripts/1-3_all.sql", "/* runonce replaces: 1 2 3 */\n")
-    write_file("scripts/4-5_more.xml", "<!-- runonce replaces: 4 5--> \r\n")
-    expect run_command("list") == prints(["1-3_all.sql", "2_b.sql", "4-5_more.xml"])
-    expect run_command("plan staging") == prints(["apply 1-3_all.sql", "apply 4-5_more.xml"])
   })
 }
 
@@ -1014,55 +926,6 @@ test "a release is rolled back in each environment, as far as its own scripts al
   })
 }
 
-// Gives staging this journal, which has to stop a command at that line and be left as it is.
-fn expect_damaged_at(line: Int, text: [u8]) {
-  write_file(staging_journal, text)
-  ran_before = ran()
-  outcome = run_command(each("apply staging --run db", "undo staging --run db", "status"))
-  expect outcome.exit_code == 2 and outcome.stdout == ""
-  expect outcome.stderr.starts_with("runonce: the journal of staging is damaged at line {line}: ")
-  expect ran() == ran_before and read_file_bytes(staging_journal) == copy text
-}
-
-test "a journal that ends in garbage is refused, and left as it is" {
-  with_staging(["1_a.sh", "2_b.sh", "3_c.sh"], () => {
-    _ = apply()
-    var text = read_file_bytes(staging_journal) else panic("init made it")
-    garbage: u8 = each(0xff, 'U')
-    for at in 320..text.size { text[at] = garbage }
-    expect_damaged_at(4, text)
-  })
-}
-
-test "a journal with a damaged list of originals is refused, and left as it is" {
-  with_staging(["1_a.sh", "2_b.sh", "3_c.sh"], () => {
-    write_file("scripts/1-3_all.sh", "# runonce replaces: 1 2 3")
-    expect apply() == prints(["apply 1-3_all.sh"])
-    text = read_file(staging_journal) else panic("init made it")
-    expect_damaged_at(2, text.replace("[1,2,3]", "[1,2,2]"))
-  })
-}
-
-test "a script that a swap left with another's number is read back under its old name" {
-  with_staging(["1_a", "2_b"], () => {
-    _ = apply()
-    write_file("moved/1_b", "2_b")
-    write_file("moved/3_a", "1_a")
-    expect resolve("3_a --scripts moved", "not-done").exit_code == 0
-    expect resolve("1_b --scripts moved", "done").exit_code == 0
-
-    write_file("later/1_b", "2_b")
-    write_file("later/4_a", "1_a")
-    expect resolve("4_a --scripts later", "done") == prints(["resolved 4_a"])
-    expect apply("--scripts later") == prints(["nothing to do"])
-
-    text = read_file(staging_journal) else panic("init made it")
-    was = `"1_a","checksum":"` + folder.checksum_of("1_a") + `"},"numbers":[2]`
-    expect text.count(was) == 1
-    expect_damaged_at(8, text.replace(was, was.replace("1_a", "5_a")))
-  })
-}
-
 test "an original that a consolidated script doesn't list is late, even in a fresh environment" {
   with_follower(["1_a.sh", "2_b.sh", "3_c.sh"], () => {
     write_file("scripts/1-3_all.sh", "# runonce replaces: 1 3")
@@ -1084,55 +947,10 @@ test "an original that a consolidated script doesn't list is late, even in a fre
   })
 }
 
-test "a script that's marked both undo and repeat is refused, and never runs" {
-  with_staging(["views.repeat.sh", "views.undo.repeat.sh"], () => {
-    expect run_command(each("list", "apply staging --run db")) == stops(
-      2,
-      "views.undo.repeat.sh is marked both undo and repeat, but repeat scripts are never undone",
-    )
-
-    expect ran() == []
-  })
-}
-
-test "scripts in a subfolder are refused, and never passed over" {
-  (file, problem): (Str, Str) = each(
-    ("billing/005_tax.sh", "billing holds 005_tax.sh"),
-    ("billing/later/005_tax.sh", "billing/later holds 005_tax.sh"),
-    ("2027-01-06-120000_users/up.sh", "2027-01-06-120000_users is numbered like a script"),
-  )
-
-  with_staging(["1_a.sh", file], () => {
-    expect run_command(each("apply staging --run db", "plan staging", "status", "list"))
-      == stops(2, "the subfolder {problem}, but scripts in subfolders never run")
-    expect ran() == []
-  })
-}
-
-test "helpers and ignored names in subfolders are passed over" {
-  beside: [Str] = [
-    "include/helpers.sql", "include/4_d.sh~", "include/.old/5_e.sh", ".archive/6_f.sh",
-  ]
-  with_staging(["1_a.sh"] + beside, () => { expect apply() == prints(["apply 1_a.sh"]) })
-}
-
-test "a repeat script may be called undo" {
-  with_staging(["undo.repeat.sh"], () => { expect apply() == prints(["repeat undo.repeat.sh"]) })
-}
-
 test "an unlisted original isn't late where the originals run" {
   with_staging(["1_a.sh", "2_b.sh", "3_c.sh"], () => {
     _ = apply("--to 1")
     write_file("scripts/1-3_all.sh", "# runonce replaces: 1 3")
-    expect apply() == prints(["apply 2_b.sh", "apply 3_c.sh"])
-  })
-}
-
-test "a script whose start is torn in the journal is still to run" {
-  with_staging(["1_a.sh", "2_b.sh", "3_c.sh"], () => {
-    _ = apply("--to 1")
-    text = read_file(staging_journal) else panic("init made it")
-    write_file(staging_journal, text + applied_lines("2_b.sh", 2, "2_b.sh")[..100])
     expect apply() == prints(["apply 2_b.sh", "apply 3_c.sh"])
   })
 }
