@@ -12,6 +12,18 @@ const started = `{"at":"2027-01-06T00:00:01Z","event":{"started":{"apply":`
 
 const finished = `{"at":"2027-01-06T00:00:02Z","event":"finished"}`
 
+fn source_of(file: Str, text: Str) -> Source { Source { file, checksum: folder.checksum_of(text) } }
+
+// A script as the folder would have it.
+fn script(name: Str, text: Str, numbers: Numbers) -> Change {
+  span = Span { first: numbers[0], last: numbers[numbers.size - 1] }
+  Change { source: source_of("{span.text()}_{name}", text), numbers }
+}
+
+fn journal_of(events: [Event]) -> Text {
+  line_for(:created) + events.map(event => line_for(event)).join("")
+}
+
 test "a journal is read with either line ending, even if the last one is missing" {
   text = [created, started, finished].join(each("\n", "\r\n")) + each("", "\n")
   contents = parse("staging", text)
@@ -97,14 +109,14 @@ fn made_real(event: Event) -> Event {
 }
 
 fn real_source(prefix: Str, source: Source) -> Source {
-  file = prefix + source.file
-  Source { file: file.first_bytes(255), checksum: folder.checksum_of(source.checksum) }
+  source_of((prefix + source.file).first_bytes(255), source.checksum)
 }
 
 fn real_change(change: Change) -> Change {
   numbers = Set.of(change.numbers).keys().sorted()
-  span = Change { ..change, numbers }.span()
-  Change { source: real_source("{span.text()}_", change.source), numbers }
+  var real = script(change.source.file, change.source.checksum, numbers)
+  real.source.file = real.source.file.first_bytes(255)
+  real
 }
 
 // It may have another number than its name says, as after a swap.
@@ -117,13 +129,6 @@ test "so is each kind of event, with awkward names, the longest, and the largest
   for event in every_kind(name, name, each(0, 97, Int.max_value() - 4)) {
     expect_torn_at_every_byte(event)
   }
-}
-
-// A script as the folder would have it.
-fn script(name: Str, text: Str, numbers: Numbers) -> Change {
-  span = Span { first: numbers[0], last: numbers[numbers.size - 1] }
-  source = Source { file: "{span.text()}_{name}", checksum: folder.checksum_of(text) }
-  Change { source, numbers }
 }
 
 // One history that has every kind of event and of step, whatever the names and the numbers are.
@@ -185,15 +190,11 @@ test "awkward names and the largest numbers are read back" {
   expect parse("a", lines.join("")).entries[1..].map(entry => entry.event) == events
 }
 
-fn start_of(number: Number) -> Event {
-  source = Source { file: "{number}_a", checksum: folder.checksum_of("") }
-  :started(:apply(Change { source, numbers: [number] }))
-}
-
 // The line reads back, so later runs add to it. But its block never reaches the disk.
 test "scripts aren't forgotten if a line's sync failed, and it couldn't be cut off" {
   create("journals", "a")
-  events = List.filled_by(48, at => if at % 2 == 0 { start_of(at) } else { Event.finished })
+  changes = List.filled_by(24, at => script("a", "", [at * 2]))
+  events = changes.flat_map(change => [Event.started(:apply(change)), :finished])
   unlucky = each(28..36)
   for at, event in events {
     var log = open("journals", "a")
@@ -214,12 +215,12 @@ test "scripts aren't forgotten if a line's sync failed, and it couldn't be cut o
 // A start may only be dropped if it's the one line that was torn, since its script hadn't begun.
 // The names are short, so that the zeros hide as many lines as they can.
 test "zeros anywhere are refused, or hide no script that may have run" {
-  source = Source { file: ".repeat", checksum: folder.checksum_of("") }
+  source = source_of(".repeat", "")
   events: List<Event> = [
     :created,
     :started(:repeat(source)),
     :finished,
-    start_of(1),
+    :started(:apply(script("a", "", [1]))),
     :finished,
     :withdrawn(Span { first: 1, last: 1 }),
     :started(:repeat(source)),
@@ -237,10 +238,6 @@ test "zeros anywhere are refused, or hide no script that may have run" {
     lost = written[kept.entries.size..]
     expect lost.size == 1 or not lost.any(event => event is :started(_))
   }
-}
-
-fn journal_of(events: [Event]) -> Text {
-  line_for(:created) + events.map(event => line_for(event)).join("")
 }
 
 test "whatever byte fills a journal's last block from whatever place, that line is refused" {
