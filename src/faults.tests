@@ -220,7 +220,7 @@ test "init and resolve happen completely or not at all" {
   })
 }
 
-test "so do follow and unfollow" {
+test "follow and unfollow happen completely or not at all" {
   with_staging(() => {
     for command in ["init production", "init demo", "follow production demo"] {
       expect run_command(command).exit_code == 0

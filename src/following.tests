@@ -27,7 +27,7 @@ test "a change that the follower already has doesn't hold it" {
   expect planned(["1_a", "2_b"], history_after(["1_a"]), history_after(["2_b"])) == ["2_b"]
 }
 
-test "a stop past --to isn't reached" {
+test "a follower isn't held at a change past --to" {
   staging = history_after(["1_a"])
   expect planned(["1_a", "2_b"], fresh, staging, Scope { last: 1 }) == ["1_a"]
   expect planned(["1_a", "2_b"], fresh, staging, Scope { last: 2 }) == ["1_a", "held 2"]

@@ -37,7 +37,7 @@ test "a torn last line is dropped" {
   expect parse("staging", concat([whole, [0, 0, 0], finished[3..], "\n"])).size == whole.size
 }
 
-test "so is a short line that's all zeros, but a long one is refused" {
+test "a short last line of zeros is dropped, but a long one is refused" {
   short = concat([created, "\n", List.filled(200, u8(0))])
   expect parse("a", concat([short, each("", "\n")])).entries.size == 1
   expect parse("a", concat([short, [0]])) fails Unusable.damaged(
@@ -47,7 +47,7 @@ test "so is a short line that's all zeros, but a long one is refused" {
   )
 }
 
-test "any other damage is refused" {
+test "a whole line that isn't an entry is refused, and so are zeros before the last line" {
   expect parse("a", "{created}\n<<<<<<< HEAD\n{started}\n") fails Unusable.damaged("a", 2, _)
   expect parse("a", "{created}\n{started[1..]}\n") fails Unusable.damaged("a", 2, _)
   expect parse("a", "{created}\n{started.replace("[1]", "[]")}\n") fails Unusable.damaged("a", 2, _)
@@ -124,7 +124,7 @@ fn real_single(change: Change) -> Change {
   Change { ..real_change(change), numbers: [change.span().last] }
 }
 
-test "so is each kind of event, with awkward names, the longest, and the largest numbers" {
+test "each kind of event is torn wherever it's cut, with awkward or long names and large numbers" {
   name = each(`a"\` + "\n\u{1}\u{7f}é€😀", "é".repeat(255 - "9223372036854775805-".size * 2))
   for event in every_kind(name, name, each(0, 97, Int.max_value() - 4)) {
     expect_torn_at_every_byte(event)
@@ -253,7 +253,7 @@ test "whatever byte fills a journal's last block from whatever place, that line 
   }
 }
 
-test "one byte that's in no line is enough, wherever the last line is cut" {
+test "a last line is refused if it ends in a byte that's in no line, wherever it's cut" {
   garbage: u8 = each(0x01, 0x0b, 0x1f, 0xc0, 0xff)
   for event in every_kind("é😀\n", "exit code 1", 1) {
     line = line_for(event).bytes

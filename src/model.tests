@@ -448,7 +448,7 @@ test "plans and the table match the model" (first: List<Script>, actions: List<A
 }
 
 // Random actions seldom get far into a swap or a renumbering, so this starts in the middle of one.
-test "so do they once applied scripts have traded their texts" (actions: List<Action>) {
+test "plans and the table match the model after scripts trade texts" (actions: List<Action>) {
   var model = Model { present: Map.of_pairs([(:one, 0), (:two, 1), (:three, 0)]) }
   var past = History.new()
   start: List<Action> = [:apply(5, true, none), :revise(:one), :revise(:two), :resolve(true)]

@@ -25,7 +25,7 @@ test "the originals are read back from any kind of comment" (lines: List<Line>) 
     == Set.of(lines.flat_map(line => line.numbers)).keys().sorted()
 }
 
-test "anything else after the numbers is refused" (line: Line) {
+test "a list of originals may only be followed by the end of its comment" (line: Line) {
   extra = each("x", ";", "*", "/", "->", "*)", "* /", "*/ 4", "--> ,", "*/ -->", "--> */", "*/*/")
   expect listed_in(line.text() + extra) is none
 }

@@ -85,7 +85,7 @@ test "a late arrival among the originals isn't taken for one of them" {
   expect planned(entries, history_after(entries[..1])) fails Refusal.late([late("2_late")])
 }
 
-test "it isn't late where the originals run in the consolidated script's place" {
+test "an unlisted script isn't late where the originals run in the consolidated script's place" {
   entries: [Str] = ["1-3_all=runonce replaces: 1 3", "1_a", "2_b", "3_c"]
   expect planned(entries, History.new(), last: 2) == ["1_a", "2_b"]
   expect planned(entries, history_after(["1_a"])) == ["2_b", "3_c"]

@@ -145,7 +145,7 @@ test "renumbered scripts run exactly once, and are undone in reverse" (actions: 
   world.apply_and_undo_all()
 }
 
-test "so are three applied scripts, for every way to number them" {
+test "three applied scripts run once and are undone in reverse, however they're renumbered" {
   var world = World {}
   for at, script in [Script.a, :b, :c] { world.give_number(script, at + 1) }
   world.act(:apply(5))
@@ -157,7 +157,7 @@ test "so are three applied scripts, for every way to number them" {
   world.apply_and_undo_all()
 }
 
-test "and for every way to number two of them and a new one, once the third is deleted" {
+test "scripts run once and are undone in reverse, however they're renumbered after a deletion" {
   var world = World { answers_from_bottom: each(false, true) }
   for at, script in [Script.a, :b, :c] { world.give_number(script, at + 1) }
   world.act(:apply(5))

@@ -155,7 +155,7 @@ test "an edit that copies a script that's in place is no swap" {
   expect event_for(scripts, past, "1_a", :done) is :edit_accepted(_, _)
 }
 
-test "but it's one if that script is edited, missing or consolidated" {
+test "an edit that copies an edited, missing or consolidated script is a swap" {
   past = history_after(["1_a=a", "2_b=b"])
   scripts = folder_of(["1_a=b", each("2_b=new", "3_c", "2-3_all=runonce replaces: 2 3")])
   expect event_for(scripts, past, "1_a", :done)

@@ -59,7 +59,9 @@ test "a script at any depth is refused unless a name hides it, and other files a
   check_tree([Nested { above, file: each(File.all) }])
 }
 
-test "so it is in any tree" (tree: List<Nested>) { check_tree(tree) }
+test "any tree of subfolders is refused exactly if it may hide a script" (tree: List<Nested>) {
+  check_tree(tree)
+}
 
 test "a subfolder that can't be read isn't taken for an empty one, unless it's ignored" {
   Fs.files["scripts/include/.old/5_tax.sh"] = []

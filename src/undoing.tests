@@ -15,7 +15,7 @@ test "an undo can go back to any number" {
   expect undone_to(0, tens, History.new()) == []
 }
 
-test "change 0 stays, and only the scripts above the number need undo scripts" {
+test "undo --to keeps change 0, and only needs undo scripts for the changes above the number" {
   entries: [Str] = ["0_z", "1_a", "2_b", "2_b.undo"]
   expect undone_to(1, entries, history_after(entries)) == ["2_b.undo"]
   expect undone_to(0, entries, history_after(entries)) fails Refusal.no_undo("1_a")
@@ -47,7 +47,7 @@ test "a consolidated script is undone whole or not at all, but only where it ran
   expect undone_to(20, entries, history_after(tens)) == ["30_c.undo"]
 }
 
-test "a script that's gone from the folder is still in effect above the number" {
+test "undo --to has to undo a script above the number, even if it's gone from the folder" {
   var past = history_after(["1_a", "2_b", "3_c"])
   expect undone_to(2, [first_three, "1-3_all.undo"], past) fails Refusal.no_undo("3_c")
   expect undone_to(2, [first_three, "3_c.undo"], past) == ["3_c.undo"]
@@ -56,7 +56,7 @@ test "a script that's gone from the folder is still in effect above the number" 
   expect undone_to(2, ["1_a", "2_b"], past) fails Refusal.no_undo("3_c")
 }
 
-test "a renumbered script counts under its new number" {
+test "undo --to goes by a renumbered script's new number" {
   var past = history_after(["1_a=a", "2_b=b"])
   entries: [Str] = ["2_b=b", "2_b.undo", "3_a=a", "3_a.undo"]
   past.record(:renumbered(past.applied[0].change, folder_of(entries).changes.values()[1]))

@@ -188,7 +188,7 @@ test "a runner that can't start leaves the script pending" {
   })
 }
 
-test "a runner that isn't a program, or may not be run, leaves the script pending too" {
+test "a runner that isn't a program, or may not be run, leaves the script pending" {
   with_staging(["1_a.sql"], () => {
     is_denied = each(false, true)
     Exec.spawn.answer_next(if is_denied { :failed(:denied) } else { :not_runnable })

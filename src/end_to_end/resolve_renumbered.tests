@@ -159,7 +159,7 @@ test "a script is renumbered even if a consolidated script lists its old number"
   })
 }
 
-test "as the same change, it strands the consolidated script until its old number is filled" {
+test "a renumbered original strands its consolidated script until its old number is filled" {
   with_cents_beside_consolidated(() => {
     expect resolve("003_cents.sql", "done") == prints(["resolved 003_cents.sql"])
     expect run_command("status staging") == prints([
@@ -177,7 +177,7 @@ test "as the same change, it strands the consolidated script until its old numbe
   })
 }
 
-test "as a different change, it runs, and its old number stays applied" {
+test "an original's text runs again if it's a different change, and its old number stays applied" {
   with_cents_beside_consolidated(() => {
     expect resolve("003_cents.sql", "not-done") == prints(["resolved 003_cents.sql"])
     expect run_command("status staging").stdout.contains("002_cents.sql    applied\n")
@@ -185,7 +185,7 @@ test "as a different change, it runs, and its old number stays applied" {
   })
 }
 
-test "where its new number was applied too, it's a swap, and keeps its place for undoing" {
+test "an original that takes an applied number is swapped, and keeps its place for undoing" {
   with_cents_beside_consolidated(() => {
     text = read_file(staging_journal) else panic("it was just written")
     write_file(staging_journal, text + applied_lines("003_orders.sql", 3, orders))

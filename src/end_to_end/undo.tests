@@ -78,7 +78,7 @@ test "an undo can go back to a change, which is written as for apply" {
   })
 }
 
-test "with nothing above that change, nothing is recorded and no repeat script falls due" {
+test "an undo --to with nothing to undo records nothing, and makes no repeat script due" {
   with_staging(["1_a", "1_a.undo", "views.repeat"], () => {
     _ = apply()
     journal_before = read_file(staging_journal)
