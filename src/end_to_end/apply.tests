@@ -1,6 +1,6 @@
 // `plan` and `apply`. The tests of a follower's are in follow.tests.
 import exec { Script }
-import server/scenarios { CommandResult, run_command, start_command, wait, write_file }
+import server/scenarios { CommandResult, remove_file, run_command, start_command, wait, write_file }
 import ./scenes {
   apply, apply_production, blocked, plan_or_apply, prints, ran, resolve, stops, undo, with_follower,
   with_scripts, with_staging,
@@ -128,6 +128,21 @@ test "an unlisted original isn't late where the originals run" {
     _ = apply("--to 1")
     write_file("scripts/1-3_all.sh", "# runonce replaces: 1 3")
     expect apply() == prints(["apply 2_b.sh", "apply 3_c.sh"])
+  })
+}
+
+test "--allow-late doesn't run a consolidated script in place of an original that's gone" {
+  with_staging(["1_a.sh", "2_b.sh"], () => {
+    _ = apply("--to 1")
+    remove_file("scripts/1_a.sh")
+    write_file("scripts/1-3_all.sh", "# runonce replaces: 1 2 3")
+    expect apply("--allow-late") == stops(
+      1,
+      "1-3_all.sh can only run whole, and these of its originals are needed but aren't in the "
+        + "folder: 3",
+    )
+
+    expect ran() == ["1_a.sh"]
   })
 }
 

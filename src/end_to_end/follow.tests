@@ -148,6 +148,14 @@ test "--ahead ignores the leader once, and unfollow for good" {
   })
 }
 
+test "plan --ahead doesn't need the leader's journal" {
+  with_follower(["1_a.sh", "2_b.sh"], () => {
+    _ = apply_production("--ahead --to 1")
+    remove_file(staging_journal)
+    expect run_command("plan production --ahead") == prints(["apply 2_b.sh"])
+  })
+}
+
 test "a leader's missing or damaged journal stops all but --ahead, undoing and resolving" {
   with_follower(["1_a", "1_a.undo"], () => {
     is_missing = each(false, true)

@@ -84,6 +84,7 @@ test "scripts in a subfolder are refused, and never passed over" {
     ("billing/005_tax.sh", "billing holds 005_tax.sh"),
     ("billing/later/005_tax.sh", "billing/later holds 005_tax.sh"),
     ("2027-01-06-120000_users/up.sh", "2027-01-06-120000_users is numbered like a script"),
+    ("data/2027/rates.csv", "data/2027 is numbered like a script"),
   )
 
   with_staging(["1_a.sh", file], () => {

@@ -1,6 +1,6 @@
 // `resolve`, for half-finished and edited scripts.
 import exec { Script }
-import server/scenarios { write_file }
+import server/scenarios { CommandResult, write_file }
 import ./scenes { apply, blocked, history_of, prints, resolve, stops, undo, with_staging }
 
 with scenarios
@@ -27,6 +27,19 @@ test "resolving each blocker lets the run go on, and shows in the history" {
       "apply 2_b.sql",
       "finished",
     ]
+  })
+}
+
+test "once a failed script is resolved as done, the run goes on after it" {
+  with_staging(["1_a.sh", "2_b.sh", "views.repeat.sh"], () => {
+    Exec.register_once("db", Script { code: 1 })
+    expect apply() == CommandResult {
+      ..stops(3, "1_a.sh failed (exit code 1), and is half-finished"),
+      stdout: "apply 1_a.sh\n",
+    }
+
+    expect resolve("1_a.sh", "done") == prints(["resolved 1_a.sh"])
+    expect apply() == prints(["apply 2_b.sh", "repeat views.repeat.sh"])
   })
 }
 

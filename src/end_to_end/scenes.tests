@@ -52,11 +52,6 @@ pub fn plan_or_apply(options: Str = "") -> CommandResult {
   run_command("{each("plan production", "apply production --run db")} {options}")
 }
 
-// What `plan-undo` and `undo` both answer.
-pub fn plan_undo_or_undo(options: Str) -> CommandResult {
-  run_command("{each("plan-undo staging", "undo staging --run db")} {options}")
-}
-
 // The scripts that a runner has been started for, in order.
 pub fn ran() -> List<Text> {
   Exec.calls.map(words => words[words.size - 1].trim_prefix("scripts/"))

@@ -1,11 +1,16 @@
 // `plan-undo` and `undo`.
-import server/scenarios { read_file, run_command, write_file }
+import server/scenarios { CommandResult, read_file, run_command, write_file }
 import ./scenes {
-  apply, apply_production, blocked, plan_undo_or_undo, prints, ran, staging_journal, stops, undo,
-  with_follower, with_staging,
+  apply, apply_production, blocked, prints, ran, staging_journal, stops, undo, with_follower,
+  with_staging,
 }
 
 with scenarios
+
+// What `plan-undo` and `undo` both answer.
+fn plan_undo_or_undo(options: Str) -> CommandResult {
+  run_command("{each("plan-undo staging", "undo staging --run db")} {options}")
+}
 
 test "undo follows the order applied, and not the numbers" {
   with_staging(["1_a", "1_a.undo", "3_c", "3_c.undo"], () => {
