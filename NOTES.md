@@ -97,8 +97,7 @@ script.
   or arguments that the system can't use. A repeat script is then due even if its old text is put
   back. Any other failure to start it, such as its file being written or a lack of memory, leaves
   the script half-finished.
-- Commands that change an environment take turns, and `plan` and `plan-undo` wait for them. `status`
-  and `history` don't wait. Only runs that share the journal's file can take turns.
+- Only runs that share the journal's file can take turns. `status` and `history` never wait.
 - SIGINT, SIGTERM and SIGHUP wait for the runner, and then stop before the next script, with exit
   code 128 plus the signal's number. A script whose text is already being compared still starts.
   Ctrl-C at a terminal also reaches the runner.
