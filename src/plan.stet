@@ -201,7 +201,18 @@ pub fn forward(scripts: Folder, past: History, scope: Scope, leader: Leader? = n
     none => refuse_if_stranded(scripts, unmade)
   }
 
-  if not scope.allows_late { refuse_if_late(changes, past) }
+  if not scope.allows_late {
+    refuse_if_late(changes, past)
+
+    // That only compared the scripts' ranges. They share no change, so it holds strictly for each.
+    prove every at, change in changes {
+      every number in change.numbers {
+        (every made in past.numbers { made < number }) and every earlier in 0..at {
+          every made in changes[earlier].numbers { made < number }
+        }
+      }
+    }
+  }
 
   // Repeat scripts are written for the latest state, so they wait until no change remains. For a
   // follower, that's the state in which its leader tried them.
